@@ -1,0 +1,90 @@
+// Ending rules, their groups and the entries that carry them: what a spelling checker is given.
+
+// What the end of a word has to look like: `ending`, with one of `letters` just before it. With no
+// letters, anything or nothing may come before it.
+pub data Condition { letters: Text = "", ending: Text = "" }
+
+pub fn Condition.matches(self, word: Str) -> Bool {
+  var rest = word.strip_suffix(@ending) else return false
+  if @letters.is_empty() { return true }
+
+  last = rest.next_back() else return false
+  @letters.chars.has(last)
+}
+
+pub data Rule { strip: Text, add: Text, condition: Condition = Condition {} }
+
+// Returns the form that the rule makes of `word`, if it applies. As in Hunspell, a rule never
+// strips a whole word.
+pub fn Rule.apply(self, word: Str) -> Text? {
+  claim if result is some(form) {
+    @condition.matches(word)
+      and @strip.size < word.size
+      and word.ends_with(@strip)
+      and form.bytes == word.bytes[..word.size - @strip.size] + @add.bytes
+  }
+
+  root = word.strip_suffix(@strip) else return none
+  if root.is_empty() or not @condition.matches(word) { return none }
+
+  root + @add
+}
+
+pub data Group { rules: List<Rule> }
+
+// A word of the dictionary, with the positions of its groups. It's whole if it has none.
+pub data Entry { word: Text, groups: List<Size> = [] }
+
+pub data Dictionary { groups: List<Group>, entries: List<Entry> }
+
+pub spec fn Group.makes(self, word: Str, form: Text) -> Bool {
+  any rule in @rules { rule.apply(word) == form }
+}
+
+pub spec fn Entry.spells(self, groups: [Group], spelling: Text) -> Bool {
+  @word == spelling or any at in @groups { at < groups.size and groups[at].makes(@word, spelling) }
+}
+
+// What a dictionary means: it spells each entry's word, and each form that its groups make of it.
+pub spec fn Dictionary.spells(self, spelling: Text) -> Bool {
+  any entry in @entries { entry.spells(@groups, spelling) }
+}
+
+pub fn Group.forms(self, word: Str) -> List<Text> {
+  claim every form: Text { result.has(form) == @makes(word, form) }
+
+  @rules.filter_map(rule => rule.apply(word))
+}
+
+pub fn Entry.spellings(self, groups: [Group]) -> List<Text> {
+  claim every spelling: Text { result.has(spelling) == @spells(groups, spelling) }
+
+  var spellings: List<Text> = [@word]
+  for done, at in @groups {
+    invariant every spelling: Text {
+      spellings.has(spelling)
+        == (@word == spelling or any seen in @groups[..done] {
+          seen < groups.size and groups[seen].makes(@word, spelling)
+        })
+    }
+
+    spellings.append(groups[at].forms(@word))
+  }
+
+  spellings
+}
+
+pub fn Dictionary.expand(self) -> Set<Text> {
+  claim every spelling: Text { result.has(spelling) == @spells(spelling) }
+
+  var spellings = Set<Text>()
+  for done, entry in @entries {
+    invariant every spelling: Text {
+      spellings.has(spelling) == any seen in @entries[..done] { seen.spells(@groups, spelling) }
+    }
+
+    spellings.extend(entry.spellings(@groups))
+  }
+
+  spellings
+}
