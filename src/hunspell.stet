@@ -1,0 +1,63 @@
+// Hunspell's two files: what they can hold, and how to write a dictionary as them.
+import ./affixes { Condition, Dictionary, Entry, Rule }
+
+// Hunspell numbers its flags from 1 to 65,000.
+pub const max_groups = 65_000
+
+pub data Files { aff: Text, dic: Text }
+
+// Whether a line of the .dic file can spell this word. Hunspell takes a space, two bytes and a
+// colon, as in "a po:noun", for the start of a grammatical note, and has no way to escape that.
+pub fn can_list(word: Str) -> Bool {
+  starts_note = any at in 3..word.size { word[at] == ':' and word[at - 3] == ' ' }
+  not word.is_empty() and word.trim() == word and not word.has_controls() and not starts_note
+}
+
+// A last backslash would escape the slash that comes before a word's groups.
+pub fn can_carry_groups(word: Str) -> Bool { not word.ends_with("\\") }
+
+// Whether a character stands for itself in a condition, outside brackets.
+pub fn is_literal(letter: Char) -> Bool { letter is not '[' | ']' | '.' | '^' | '\\' | '/' | ' ' }
+
+// Whether a line of the .aff file can spell this change. There a space ends a field, a slash
+// begins a list of flags, and 0 means nothing. What's stripped is also part of the condition.
+pub fn can_write_change(strip: Str, add: Str) -> Bool {
+  strip != "0"
+    and add != "0"
+    and strip.chars.all(is_literal)
+    and not add.has(' ')
+    and not add.has('/')
+}
+
+fn ending_field(ending: Str) -> Str {
+  if ending.is_empty() { "0" } else { ending }
+}
+
+fn condition_field(condition: Condition) -> Text {
+  if not condition.letters.is_empty() { return "[{condition.letters}]{condition.ending}" }
+
+  if condition.ending.is_empty() { "." } else { condition.ending }
+}
+
+fn rule_line(flag: Int, rule: Rule) -> Text {
+  "SFX {flag} {ending_field(rule.strip)} {ending_field(rule.add)} {condition_field(rule.condition)}\n"
+}
+
+fn entry_line(entry: Entry) -> Text {
+  var line = entry.word.replace("/", "\\/")
+  for at, group in entry.groups { line.add("{if at == 0 { "/" } else { "," }}{group + 1}") }
+  line + "\n"
+}
+
+pub fn write(dictionary: Dictionary) -> Files {
+  var aff = "SET UTF-8\nFLAG num\n"
+  for at, group in dictionary.groups {
+    aff.add("\nSFX {at + 1} N {group.rules.size}\n")
+    for rule in group.rules { aff.add(rule_line(at + 1, rule)) }
+  }
+
+  var dic = "{dictionary.entries.size}\n"
+  for entry in dictionary.entries { dic.add(entry_line(entry)) }
+
+  Files { aff, dic }
+}

@@ -1,0 +1,53 @@
+import ./affixes { Group }
+
+fn sample() -> Dictionary {
+  Dictionary {
+    groups: [
+      Group {
+        rules: [
+          Rule { strip: "", add: "s", condition: Condition { letters: "kñ" } },
+          Rule { strip: "y", add: "ies", condition: Condition { letters: "rt", ending: "y" } },
+        ],
+      },
+      Group {
+        rules: [
+          Rule { strip: "", add: "ing" },
+          Rule { strip: "r", add: "", condition: Condition { ending: "ar" } },
+        ],
+      },
+    ],
+    entries: [Entry { word: "km/h" }, Entry { word: "try", groups: [0, 1] }],
+  }
+}
+
+const sample_aff = """
+  SET UTF-8
+  FLAG num
+
+  SFX 1 N 2
+  SFX 1 0 s [kñ]
+  SFX 1 y ies [rt]y
+
+  SFX 2 N 2
+  SFX 2 0 ing .
+  SFX 2 r 0 ar
+
+  """
+
+const sample_dic = "2\nkm\\/h\ntry/1,2\n"
+
+test "a dictionary is written in Hunspell's format" {
+  expect write(sample()) == Files { aff: sample_aff, dic: sample_dic }
+}
+
+test "words that a .dic file can and can't hold" {
+  expect can_list(each("a", "et al.", "EU:n", "km/h", "a\\", "0", "#1", "a b:c"))
+  expect not can_list(each("", " a", "a ", "a\tb", "a\rb", "a po:noun", "a é:b"))
+  expect can_carry_groups("a\\b") and not can_carry_groups("a\\")
+}
+
+test "changes that an .aff file can and can't hold" {
+  expect can_write_change(each("", "ar", "-é", "10"), each("", "'s", "s.", "00"))
+  expect not can_write_change(each("0", "a.", "[", "]", "^", "a b", "a/b", "\\"), "s")
+  expect not can_write_change("", each("0", "s up", "s/he"))
+}
