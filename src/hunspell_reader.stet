@@ -1,0 +1,126 @@
+// Reads back the part of Hunspell's format that we write. It refuses the rest, such as prefixes,
+// because skipping a line would give the wrong spellings.
+import ./affixes { Condition, Dictionary, Entry, Group, Rule }
+import ./hunspell { Files }
+
+pub table Problem | message: Str {
+  bad_heading     | "expected SET UTF-8, and then FLAG num"
+  bad_group       | "expected the next group, as SFX NUMBER N COUNT"
+  bad_rule        | "expected a rule of this group, as SFX NUMBER STRIP ADD CONDITION"
+  missing_rules   | "the file ends before this group's last rule"
+  bad_count       | "expected the number of entries that follow"
+  bad_word        | "expected a word, with no grammatical notes"
+  unknown_group   | "the entry names a group that the rules don't have"
+}
+
+pub type File = aff | dic
+pub data Unreadable { file: File, line_number: Int, problem: Problem }
+
+fn read_ending(field: Str) -> Str {
+  if field == "0" { "" } else { field }
+}
+
+fn read_condition(field: Str) -> Condition? {
+  if field == "." { return Condition {} }
+
+  var condition = Condition { ending: field }
+  if field.strip_prefix("[") is some(rest) {
+    (letters, ending) = rest.cut(']')
+    if letters.is_empty() { return none }
+    condition = Condition { letters, ending: try ending }
+  }
+
+  if not (condition.letters + condition.ending).chars.all(hunspell.is_literal) { return none }
+
+  condition
+}
+
+fn read_rule(line: Str, flag: Int) -> Rule? {
+  fields = line.split(' ').list()
+  ["SFX", number, strip, add, condition] = fields else return none
+  if number != "{flag}" or fields.has("") or line.has_controls() { return none }
+
+  rule = Rule {
+    strip: read_ending(strip),
+    add: read_ending(add),
+    condition: try read_condition(condition),
+  }
+
+  if hunspell.can_write_change(rule.strip, rule.add) { rule } else { none }
+}
+
+fn in_aff(index: Int, problem: Problem) -> Unreadable {
+  Unreadable { file: :aff, line_number: index + 1, problem }
+}
+
+fn read_groups(aff: Str) -> List<Group> {
+  lines = aff.lines()
+  ["SET UTF-8", "FLAG num", ..] = lines else fail in_aff(0, :bad_heading)
+
+  var groups = List<Group>(), at = 2
+  while at < lines.size {
+    if not lines[at].is_empty() {
+      flag = groups.size + 1
+      count =
+        lines[at].strip_prefix("SFX {flag} N ")?.parse_digits(10) else fail in_aff(at, :bad_group)
+      if count >= lines.size - at { fail in_aff(at, :missing_rules) }
+
+      var rules = List<Rule>()
+      for _ in 0..count {
+        at += 1
+        rules.push(read_rule(lines[at], flag) else fail in_aff(at, :bad_rule))
+      }
+
+      groups.push(Group { rules })
+    }
+
+    at += 1
+  }
+
+  groups
+}
+
+fn read_entry(line: Str, group_count: Int) -> Entry {
+  slash = line.bytes.find_last('/') else line.size
+  has_groups = slash < line.size and not line[..slash].ends_with("\\")
+  escaped = if has_groups { line[..slash] } else { line }
+  word = escaped.replace("\\/", "/")
+  if not hunspell.can_list(word) or escaped.count("/") != escaped.count("\\/") {
+    fail Problem.bad_word
+  }
+
+  var groups = List<Size>()
+  if has_groups {
+    for digits in line[slash + 1..].split(',') {
+      flag = digits.parse_digits(10) else fail Problem.unknown_group
+      if not 1 <= flag <= group_count { fail Problem.unknown_group }
+      groups.push(flag - 1)
+    }
+  }
+
+  Entry { word, groups }
+}
+
+fn read_entries(dic: Str, group_count: Int) -> List<Entry> {
+  lines = dic.lines()
+  if lines.is_empty() or lines[0] != "{lines.size - 1}" {
+    fail Unreadable { file: :dic, line_number: 1, problem: :bad_count }
+  }
+
+  var entries = List<Entry>()
+  for at in 1..lines.size {
+    entry = read_entry(lines[at], group_count) catch problem {
+      fail Unreadable { file: :dic, line_number: at + 1, problem }
+    }
+
+    entries.push(entry)
+  }
+
+  entries
+}
+
+pub fn read(files: Files) -> Dictionary {
+  groups = read_groups(files.aff)
+  entries = read_entries(files.dic, groups.size)
+  Dictionary { groups, entries }
+}

@@ -1,0 +1,80 @@
+const aff = "SET UTF-8\nFLAG num\n\nSFX 1 N 2\nSFX 1 0 s .\nSFX 1 y ies [rt]y\n"
+const dic = "2\nkm\\/h\ntry/1\n"
+
+fn problem_in(rules: Str, words: Str) -> (File, Int, Problem)? {
+  _ = read(Files { aff: rules, dic: words }) catch e { return (e.file, e.line_number, e.problem) }
+  none
+}
+
+test "reads rules, conditions and escaped slashes" {
+  rules: List<Rule> = [
+    Rule { strip: "", add: "s" },
+    Rule { strip: "y", add: "ies", condition: Condition { letters: "rt", ending: "y" } },
+  ]
+
+  expect read(Files { aff, dic }) == Dictionary {
+    groups: [Group { rules }],
+    entries: [Entry { word: "km/h" }, Entry { word: "try", groups: [0] }],
+  }
+}
+
+test "rules that we wouldn't write are refused, and not skipped" {
+  expect problem_in("SET ISO8859-1\nFLAG num\n", dic) == (:aff, 1, :bad_heading)
+  expect problem_in(aff + each("PFX 2 N 0\n", "SFX 1 N 0\n", "SFX 2 Y 0\n"), dic)
+    == (:aff, 7, :bad_group)
+  expect problem_in(aff + "SFX 2 N 1\n", dic) == (:aff, 7, :missing_rules)
+}
+
+test "a rule that we wouldn't write is refused" {
+  rule = each(
+    "2 0 s .",
+    "1 0 s/1 .",
+    "1 0 s [^y]",
+    "1 0 s a.",
+    "1 0 s [a",
+    "1 0 s []a",
+    "1 0 s",
+    "1  s .",
+  )
+  expect problem_in(aff.replace("1 0 s .", rule), dic) == (:aff, 5, :bad_rule)
+}
+
+test "a dictionary that's cut short, or isn't for these rules, is refused" {
+  expect problem_in(aff, each("", "2\ntry/1\n", "try/1\n")) == (:dic, 1, :bad_count)
+  expect problem_in(aff, each("1\na/2\n", "1\na/0\n", "1\na/\n", "1\na/1,S\n"))
+    == (:dic, 2, :unknown_group)
+  expect problem_in(aff, each("1\n\n", "1\na po:noun\n", "1\na/b/1\n")) == (:dic, 2, :bad_word)
+}
+
+table Awkward | text: Str {
+  letter      | "é"
+  slash       | "/"
+  backslash   | "\\"
+  digit       | "1"
+  comma       | ","
+  space       | " "
+  colon       | ":"
+}
+
+test "any word that can be listed reads back the same" (pieces: List<Awkward>, wants_group: Bool) {
+  word = pieces.map(piece => piece.text).join("")
+  if not hunspell.can_list(word) { return }
+
+  groups: List<Size> = if wants_group and hunspell.can_carry_groups(word) { [0] } else { [] }
+  dictionary = Dictionary { groups: [Group { rules: [] }], entries: [Entry { word, groups }] }
+  expect read(hunspell.write(dictionary)) == dictionary
+}
+
+test "damaged files are read or refused, with no panic" (
+  position: u16,
+  new_byte: u8?,
+  in_rules: Bool,
+) {
+  var bytes = copy (if in_rules { aff } else { dic }).bytes
+  at = Int(position) % bytes.size
+  if new_byte is some(byte) { bytes[at] = byte } else { bytes.truncate(at) }
+
+  damaged = bytes.utf8_lossy()
+  files = if in_rules { Files { aff: damaged, dic } } else { Files { aff, dic: damaged } }
+  _ = read(files).expand() catch Unreadable(_) { return }
+}
