@@ -1,0 +1,61 @@
+// The academy's list: which spellings are approved, and the word and label that each is a form of.
+import ./hunspell
+
+pub table Problem | message: Str {
+  not_utf8        | "the line isn't UTF-8"
+  too_many_fields | "expected a base word, a form and a label at most, with tabs between them"
+  empty_word      | "a base word or a form is empty"
+  stray_space     | "a word begins or ends with a space"
+  unwritable      | "a word has a control character, or looks to Hunspell like a note, as in \"a po:b\""
+}
+
+// One line of the list. The label is empty if there's none.
+pub data Listing { base: Str, form: Str, label: Str = "" }
+
+fn check_word(word: Str) {
+  if word.is_empty() { fail Problem.empty_word }
+  if word.starts_with(" ") or word.ends_with(" ") { fail Problem.stray_space }
+  if not hunspell.can_list(word) { fail Problem.unwritable }
+}
+
+// Returns none for a blank line. A word that's alone on its line is its own base.
+pub fn parse_line(line: [u8]) -> Listing? {
+  text = line.utf8() else fail Problem.not_utf8
+  if text.is_blank() { return none }
+
+  listing = match text.split('\t').list() {
+    [word] => Listing { base: word, form: word }
+    [base, form] => Listing { base, form }
+    [base, form, label] => Listing { base, form, label: label.trim() }
+    else => fail Problem.too_many_fields
+  }
+
+  check_word(listing.base)
+  check_word(listing.form)
+  listing
+}
+
+// A spelling's position in `WordList.approved`.
+pub type SpellingId = Size
+
+pub type WordList {
+  pub readonly approved: Set<Text> = Set(),
+  pub readonly forms_by_base: Map<Text, List<SpellingId>> = Map(),   // These may have repeats.
+  pub readonly forms_by_label: Map<Text, List<SpellingId>> = Map(),  // So may these.
+}
+
+pub fn WordList.new() -> WordList { WordList {} }
+
+pub fn WordList.add(edit self, listing: Listing) {
+  // A line approves its form, and nothing else, not even its base word.
+  claim every spelling: Text {
+    @approved.has(spelling) == ((old @approved).has(spelling) or spelling == listing.form)
+  }
+
+  @approved.add(listing.form)
+  id = @approved.position(listing.form) else panic("the form was just added")
+  @forms_by_base.get_or_insert(listing.base, []).push(id)
+  if not listing.label.is_empty() { @forms_by_label.get_or_insert(listing.label, []).push(id) }
+}
+
+pub fn WordList.spelling(self, id: SpellingId) -> Str { @approved.key_at(id) }

@@ -1,0 +1,33 @@
+test "a line has one, two or three fields" {
+  expect parse_line("go\twent\tV;PST") == Listing { base: "go", form: "went", label: "V;PST" }
+  expect parse_line(each("go\twent", "go\twent\t")) == Listing { base: "go", form: "went" }
+  expect parse_line("et al.") == Listing { base: "et al.", form: "et al." }
+  expect parse_line(each("", " ", "\t\t")) is none
+}
+
+test "a doubtful line is refused, and not mended" {
+  expect parse_line([u8(0xe9)]) fails :not_utf8
+  expect parse_line("a\tb\tc\td") fails :too_many_fields
+  expect parse_line(each("a\t", "\ta", "a\t\tN")) fails :empty_word
+  expect parse_line(each("a \tb", "a\t b", "a ")) fails :stray_space
+  expect parse_line(each("a\tb\rc", "a\ta po:b")) fails :unwritable
+}
+
+test "accents, their encoding and capitals all make a different spelling" {
+  var list = WordList.new()
+  for form in ["café", "cafe", "Café", "cafe\u{301}", "café"] {
+    list.add(Listing { base: "caf-", form })
+  }
+
+  expect list.approved.keys() == ["café", "cafe", "Café", "cafe\u{301}"]
+}
+
+test "a spelling may belong to several words and labels" {
+  var list = WordList.new()
+  list.add(Listing { base: "leaf", form: "leaf" })
+  list.add(Listing { base: "leaf", form: "leaves", label: "N;PL" })
+  list.add(Listing { base: "leave", form: "leaves", label: "V;3" })
+
+  expect list.forms_by_base == Map.of_pairs([("leaf", [0, 1]), ("leave", [1])])
+  expect list.forms_by_label == Map.of_pairs([("N;PL", [1]), ("V;3", [1])])
+}
