@@ -1,0 +1,58 @@
+// Turns a plan into a dictionary. This is what makes the dictionary exact, whatever the plan says,
+// so the search that makes the plan needs no proof: a bad plan only saves fewer entries.
+import ./affixes { Dictionary, Entry, Group }
+
+// The groups, best first, and the words that ask for them.
+pub data Plan { groups: List<Group> = [], requests: List<Entry> = [] }
+
+spec fn is_safe(entry: Entry, groups: [Group], approved: Set<Text>) -> Bool {
+  every spelling: Text {
+    if entry.spells(groups, spelling) { approved.has(spelling) }
+  }
+}
+
+// A word receives a group only if every form that the group makes of it is approved.
+fn may_receive(word: Str, group: Group, approved: Set<Text>) -> Bool {
+  claim result == every form: Text {
+    if group.makes(word, form) { approved.has(form) }
+  }
+
+  group.forms(word).all(form => approved.has(form))
+}
+
+// Returns an entry with the groups that the word may have, or none if it may have none.
+fn grant(request: Entry, groups: [Group], approved: Set<Text>) -> Entry? {
+  claim if result is some(entry) { is_safe(entry, groups, approved) }
+
+  if not approved.has(request.word) { return none }
+
+  granted = request.groups.filter(
+    at => at < groups.size and may_receive(request.word, groups[at], approved)
+  )
+  if granted.is_empty() { return none }
+
+  Entry { word: request.word, groups: granted }
+}
+
+pub fn assemble(approved: Set<Text>, plan: Plan, max_groups: Size) -> Dictionary {
+  // No unapproved form is admitted.
+  claim every spelling: Text {
+    if result.spells(spelling) { approved.has(spelling) }
+  }
+
+  // No approved form is lost.
+  claim every spelling in approved { result.spells(spelling) }
+  claim result.groups.size <= max_groups
+
+  groups = copy plan.groups.first_items(max_groups)
+  entries = plan.requests.filter_map(request => grant(request, groups, approved))
+  var dictionary = Dictionary { groups, entries }
+
+  spelled = dictionary.expand()
+  for spelling in approved {
+    if not spelled.has(spelling) { dictionary.entries.push(Entry { word: spelling }) }
+  }
+
+  dictionary.entries.sort_by(entry => entry.word[..])
+  dictionary
+}
