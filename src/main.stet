@@ -2,18 +2,35 @@
 import cli
 import io
 import system
+import ./affixes { Dictionary }
+import ./assembly
 import ./hunspell
 import ./hunspell_reader
+import ./saving { Destination }
+import ./word_list { WordList }
 
 // Remodels a full list of word forms as a Hunspell dictionary with shared ending rules.
 type Command =
+  | build(list: cli.File, BuildOptions)   // write the dictionary and its rules
   | expand(aff: cli.File, dic: cli.File)  // print every spelling that the two files give
 
+data BuildOptions {
+  out: cli.File,                                 // the folder to write them in
+  name: Name = "words",                          // call them NAME.aff and NAME.dic
+  max_groups: GroupLimit = hunspell.max_groups,  // the most rule groups that the checker allows
+}
+
+type Name = Text
+  where not it.is_empty() and not it.has('/'), "has to be a file's name, with no folder"
+
+type GroupLimit = Int where 0 <= it <= hunspell.max_groups
+
 Command is cli.Cli
+BuildOptions is cli.Cli { out as "-o --out FOLDER", name as "--name NAME" }
 
 table Trouble  | exit_code: u8 {
   bad_input    | 1
-  read_failed  | 2
+  cannot_start | 2
   write_failed | 3
 }
 
@@ -23,9 +40,54 @@ fn bad_line(file: cli.File, line_number: Int, message: Str) -> Failure {
   Failure { trouble: :bad_input, message: "{file.text()}:{line_number}: {message}" }
 }
 
+fn read_list(file: cli.File) -> WordList {
+  var list = WordList.new(), line_number = 0
+  io.reader(file.path()).each_line(line => {
+    line_number += 1
+    if word_list.parse_line(line) is some(listing) { list.add(listing) }
+  }) catch e {
+    fail match e {
+      word_list.Problem(problem) => bad_line(file, line_number, problem.message)
+      io.Error(error) => Failure { trouble: :cannot_start, message: error.unquoted() }
+    }
+  }
+
+  // Hunspell can't load a dictionary with no entries.
+  if list.approved.is_empty() {
+    fail Failure { trouble: :bad_input, message: "{file.text()}: the list has no words" }
+  }
+
+  list
+}
+
+// The proofs are about the Dictionary, so this checks that the files say just the same.
+fn write_checked(dictionary: Dictionary) -> hunspell.Files {
+  files = hunspell.write(dictionary)
+  read_back = hunspell_reader.read(files) catch _ { panic("the new files can't be read back") }
+  if read_back != dictionary { panic("the new files don't say what was meant") }
+
+  files
+}
+
+fn build(file: cli.File, options: BuildOptions) {
+  list = read_list(file)
+  destination = Destination.new(options.out.path(), options.name)
+  is_clash = destination.would_overwrite(file.path()) catch e { fail not_saved(e) }
+  if is_clash {
+    fail Failure { trouble: :cannot_start, message: "the output would overwrite {file.text()}" }
+  }
+
+  dictionary = assembly.assemble(list.approved, assembly.Plan {}, options.max_groups)
+  destination.save(write_checked(dictionary)) catch e { fail not_saved(e) }
+}
+
+fn not_saved(error: io.Error) -> Failure {
+  Failure { trouble: :write_failed, message: "couldn't save: {error.unquoted()}" }
+}
+
 fn read_text(file: cli.File) -> Text {
   io.read_text(file.path()) catch e {
-    trouble: Trouble = if e.reason is :not_utf8 { :bad_input } else { :read_failed }
+    trouble: Trouble = if e.reason is :not_utf8 { :bad_input } else { :cannot_start }
     fail Failure { trouble, message: e.unquoted() }
   }
 }
@@ -45,6 +107,7 @@ fn expand(aff: cli.File, dic: cli.File) {
 
 fn run(command: Command) {
   match command {
+    :build(list, options) => build(list, options)
     :expand(aff, dic) => expand(aff, dic)
   }
 }

@@ -1,5 +1,5 @@
 // These tests run the real main on a simulated machine.
-import server/scenarios { CommandResult, run_command, write_file }
+import server/scenarios { CommandResult, check_concurrent, read_file, run_command, write_file }
 
 fn with_tool(scene: fn()) { scenarios.run(main, autostart: false, scene) }
 
@@ -28,5 +28,73 @@ test "expand says which file is wrong, and where" with scenarios {
       == refusal(1, "a.dic:1: expected SET UTF-8, and then FLAG num")
     expect run_command("expand a.aff latin1.dic").exit_code == 1
     expect run_command("expand a.aff b.dic") == refusal(2, "b.dic: no such file or folder")
+  })
+}
+
+test "build writes every approved spelling, and no base word that isn't one" with scenarios {
+  with_tool(() => {
+    write_file("list", "\u{feff}go\twent\r\n\r\nÉire\r\ngo\tgo\nw-\twent\nkm/h")
+    expect run_command("build list -o out --name en").exit_code == 0
+    expect read_file("out/en.aff") == "SET UTF-8\nFLAG num\n"
+    expect read_file("out/en.dic") == "4\ngo\nkm\\/h\nwent\nÉire\n"
+  })
+}
+
+test "build refuses a bad list or bad options, and writes nothing" with scenarios {
+  with_tool(() => {
+    write_file("bad", "a\n\nb\t\n")
+    write_file("empty", "\n")
+    write_file("good", "a\n")
+    expect run_command("build bad -o out") == refusal(1, "bad:3: a base word or a form is empty")
+    expect run_command("build empty -o out") == refusal(1, "empty: the list has no words")
+    expect run_command("build x -o out") == refusal(2, "x: no such file or folder")
+    for option in ["--max-groups=-1", "--max-groups=65001", "--name=../a"] {
+      expect run_command("build good -o out {option}").exit_code == 2
+    }
+
+    expect read_file("out/words.aff") is none and read_file("out/words.dic") is none
+  })
+}
+
+test "build never overwrites the list" with scenarios {
+  name = each("words.aff", "words.dic", "words.aff.draft", "words.dic.draft")
+  with_tool(() => {
+    write_file(name, "a\n")
+    expect run_command("build {name} -o .") == refusal(2, "the output would overwrite {name}")
+    expect read_file(name) == "a\n"
+  })
+}
+
+// Once there are rules, these two lists give group 1 different meanings.
+const nouns = "cat\ncat\tcats\ndog\ndog\tdogs\n"
+const verbs = "jump\njump\tjumped\nwalk\nwalk\twalked\n"
+
+fn saved_pair() -> (Text?, Text?) { (read_file("out/words.aff"), read_file("out/words.dic")) }
+
+test "whatever fails, a dictionary is only ever beside its own rules" with scenarios {
+  with_tool(() => {
+    write_file("nouns", nouns)
+    write_file("verbs", verbs)
+    expect run_command("build verbs -o out").exit_code == 0
+    new_pair = saved_pair()
+    expect run_command("build nouns -o out").exit_code == 0
+    old_pair = saved_pair()
+
+    exit_code = simulate(() => run_command("build verbs -o out").exit_code)
+    expect saved_pair() == new_pair
+      or (exit_code != 0 and (saved_pair() == old_pair or saved_pair().1 is none))
+    expect read_file("verbs") == verbs
+
+    expect run_command("build verbs -o out").exit_code == 0
+    expect saved_pair() == new_pair
+    expect read_file("out/words.aff.draft") is none and read_file("out/words.dic.draft") is none
+  })
+}
+
+test "two builds at once act as if one ran after the other" with scenarios {
+  with_tool(() => {
+    write_file("nouns", nouns)
+    write_file("verbs", verbs)
+    check_concurrent("build nouns -o out", "build verbs -o out")
   })
 }
