@@ -1,0 +1,85 @@
+// Derives, for each form, the change of ending that makes it from its stem.
+import ./hunspell
+import ./word_list { SpellingId, WordList }
+
+// A change that fewer stems have is irregular, and never becomes a rule.
+pub const min_stems = 2
+
+pub data Change { strip: Text, add: Text }
+
+// Positions in a Derivation's lists.
+pub type ChangeId = Size
+pub type StemId = Size
+
+// A change, and the approved form that it makes of one stem.
+pub data Inflection { change: ChangeId, form: SpellingId }
+
+// The inflections are in order of their changes.
+pub data Stem { word: Text, spelling: SpellingId, inflections: List<Inflection> }
+
+// The stems are in order, and the changes are numbered from that, so that the order of the list's
+// lines makes no difference to the output.
+pub data Derivation { changes: List<Change>, stems: List<Stem>, spelling_count: Size }
+
+pub fn Stem.form_by(self, change: ChangeId) -> SpellingId? {
+  found = try @inflections.get(@inflections.partition_point(each => each.change < change))
+  if found.change == change { found.form } else { none }
+}
+
+// Returns the smallest change that makes `form` of `stem`, if a rule could say it.
+fn change_between(stem: Str, form: Str) -> Change? {
+  kept = stem.common_prefix(form).size
+  (strip, add) = (stem[kept..], form[kept..])
+  if kept == 0 or stem == form or not hunspell.can_write_change(strip, add) { return none }
+
+  Change { strip, add }
+}
+
+// An entry is itself a spelling, so a base word that isn't approved can't be one. The word's
+// shortest form stands in for it.
+fn choose_stem(list: WordList, base: Str, forms: [SpellingId]) -> SpellingId {
+  list.approved.position(base)
+    else forms.min_by(form => (list.spelling(form).char_count(), list.spelling(form)))
+    else panic("a base word is listed with a form")
+}
+
+// Words whose stems are spelled alike share an entry, so their forms are pooled.
+fn forms_by_stem(list: WordList) -> List<(SpellingId, List<SpellingId>)> {
+  var pooled = Map<SpellingId, List<SpellingId>>()
+  for base, forms in list.forms_by_base {
+    pooled.get_or_insert(choose_stem(list, base, forms), []).extend(forms)
+  }
+
+  for _, edit forms in pooled {
+    forms.sort_by(form => list.spelling(form))
+    forms.dedup()
+  }
+
+  var stems = pooled.into_list()
+  stems.retain(((stem, _)) => hunspell.can_carry_groups(list.spelling(stem)))
+  stems.sort_by(((stem, _)) => list.spelling(stem))
+  stems
+}
+
+pub fn derive(list: WordList) -> Derivation {
+  var stem_counts = Map<Change, Int>(), stems = List<Stem>()
+  for (spelling, forms) in forms_by_stem(list) {
+    var stem = Stem { word: list.spelling(spelling), spelling, inflections: [] }
+    for form in forms {
+      change = change_between(stem.word, list.spelling(form)) else continue
+      id = stem_counts.position_or_insert(change, 0)
+      stem_counts.value_at(id) += 1
+      stem.inflections.push(Inflection { change: id, form })
+    }
+
+    stems.push(stem)
+  }
+
+  for edit stem in stems {
+    stem.inflections.retain(each => stem_counts.value_at(each.change) >= min_stems)
+    stem.inflections.sort_by(each => each.change)
+  }
+
+  stems.retain(stem => not stem.inflections.is_empty())
+  Derivation { changes: stem_counts.keys(), stems, spelling_count: list.approved.size }
+}
