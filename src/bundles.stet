@@ -1,0 +1,162 @@
+// Gathers changes that occur together into bundles.
+//
+// Picture a table with a row for each stem and a column for each change. A bundle is a block of it
+// that has no gaps, and it saves an entry for each of its forms that no earlier bundle makes. To
+// find the best blocks is NP-hard, so we're greedy: grow a block from each change, take the best,
+// and repeat.
+import ./changes { Change, ChangeId, Derivation, Stem, StemId, min_stems }
+
+// A stem that has all of a bundle's changes, and the entries that the bundle saves on it.
+pub data User { word: Text, saving: Int }
+
+pub data Bundle { changes: List<Change>, users: List<User> }
+
+pub fn total_saving(users: [User]) -> Int { users.sum(user => user.saving) }
+
+data Block { changes: List<ChangeId>, stems: List<StemId>, saving: Int }
+
+// Of the stems in a growing block, how many have some change, and on how many it would save.
+data Tally { stems: Int = 0, saving: Int = 0 }
+
+type Search {
+  derivation: read Derivation,
+  stems_by_change: List<List<StemId>>,
+  can_save: List<Bool>,  // For each spelling, whether a rule that made it would save an entry.
+  tallies: List<Tally>,  // For each change. They're all zero between calls of `grow`.
+}
+
+fn Search.new(derivation: Derivation) -> Search {
+  var stems_by_change = List.filled(derivation.changes.size, List<StemId>())
+  var can_save = List.filled(derivation.spelling_count, true)
+  for id, stem in derivation.stems {
+    can_save[stem.spelling] = false  // It needs its entry to carry its own groups.
+    for each in stem.inflections { stems_by_change[each.change].push(id) }
+  }
+
+  Search {
+    derivation,
+    stems_by_change,
+    can_save,
+    tallies: List.filled(derivation.changes.size, Tally {}),
+  }
+}
+
+fn Search.saves(self, stem: StemId, change: ChangeId) -> Bool {
+  @derivation.stems[stem].form_by(change) is some(form) and @can_save[form]
+}
+
+// Adds the stem to the tallies if `step` is 1, and takes it out if that's -1.
+fn Search.tally(edit self, stem: StemId, step: Int) {
+  for each in @derivation.stems[stem].inflections {
+    edit tally = @tallies[each.change]
+    tally.stems += step
+    if @can_save[each.form] { tally.saving += step }
+  }
+}
+
+// Starts with all the stems that have `seed`, and adds one change at a time, dropping the stems
+// that lack it. Returns the best block on that path.
+fn Search.grow(edit self, seed: ChangeId) -> Block {
+  var members = @stems_by_change[seed].map(stem => (stem, 0)), options = List<ChangeId>()
+  for (stem, _) in members {
+    for each in @derivation.stems[stem].inflections {
+      if @tallies[each.change].stems == 0 { options.push(each.change) }
+    }
+
+    @tally(stem, 1)
+  }
+
+  var path = List<ChangeId>(), best_size = 0, best_saving = 0, next = seed
+  loop {
+    path.push(next)
+    members = @narrow(members, next)
+    saving = members.sum(((_, saved)) => saved)
+    if saving > best_saving { (best_size, best_saving) = (path.size, saving) }
+
+    options.retain(change => change != next and @tallies[change].saving >= min_stems)
+    if saving + options.sum(change => @tallies[change].saving) <= best_saving { break }
+
+    // This estimates the next block's saving, as if the stems that it drops were average ones.
+    next = options.max_by(
+      change => saving * @tallies[change].stems / members.size + @tallies[change].saving
+    ) else panic("there's more to save, so there's an option")
+  }
+
+  for (stem, _) in members { @tally(stem, -1) }
+
+  path.truncate(best_size)
+  stems = @stems_by_change[seed].filter(
+    stem => path.all(change => @derivation.stems[stem].form_by(change) is not none)
+  )
+  Block { changes: path, stems, saving: best_saving }
+}
+
+// Returns the members that have `change`, each with what it has saved so far.
+fn Search.narrow(
+  edit self,
+  take members: List<(StemId, Int)>,
+  change: ChangeId,
+) -> List<(StemId, Int)> {
+  var kept = List<(StemId, Int)>()
+  for (stem, saved) in members {
+    match @derivation.stems[stem].form_by(change) {
+      some(form) => kept.push((stem, saved + Int(@can_save[form])))
+      none => @tally(stem, -1)
+    }
+  }
+
+  kept
+}
+
+// Marks the block's forms as made, and leaves out the changes and stems that add too little.
+fn Search.take_block(edit self, block: Block) -> Bundle {
+  var users = block.stems.map(stem => User { word: @derivation.stems[stem].word, saving: 0 })
+  var kept = List<Change>()
+  for change in block.changes {
+    if block.stems.count(stem => @saves(stem, change)) < min_stems { continue }
+
+    kept.push(@derivation.changes[change])
+    for at, stem in block.stems {
+      form = @derivation.stems[stem].form_by(change) else panic("a block has no gaps")
+      users[at].saving += Int(replace(edit @can_save[form], false))
+    }
+  }
+
+  users.retain(user => user.saving > 0)
+  kept.sort_by(change => (change.strip[..], change.add[..]))
+  Bundle { changes: kept, users }
+}
+
+// A change to grow a block from, and the most that we still expect that block to save.
+data Seed { change: ChangeId, hope: Int }
+
+fn is_more_hopeful(a: Seed, b: Seed) -> Bool { (-a.hope, a.change) < (-b.hope, b.change) }
+
+fn first_seeds(derivation: Derivation) -> Heap<Seed> {
+  var seeds = List.filled_by(derivation.changes.size, change => Seed { change, hope: 0 })
+  for stem in derivation.stems {
+    for each in stem.inflections { seeds[each.change].hope += stem.inflections.size }
+  }
+
+  Heap.of(seeds, is_more_hopeful)
+}
+
+// Returns the bundles, with those that save the most first. No two count the same saved entry.
+pub fn gather(derivation: Derivation) -> List<Bundle> {
+  var search = Search.new(derivation), seeds = first_seeds(derivation), bundles = List<Bundle>()
+  while seeds.pop(is_more_hopeful) is some(seed) {
+    own_saving = search.stems_by_change[seed.change].count(stem => search.saves(stem, seed.change))
+    if own_saving < min_stems { continue }
+
+    // A block that's within 3% of the next hope is taken, which spares most of the regrowing.
+    block = search.grow(seed.change)
+    if seeds.peek().map(rival => block.saving >= rival.hope - rival.hope / 32) else true {
+      bundles.push(search.take_block(block))
+    }
+
+    seeds.push(Seed { change: seed.change, hope: block.saving }, is_more_hopeful)
+  }
+
+  bundles.sort_by(bundle => -total_saving(bundle.users))
+  bundles
+}
