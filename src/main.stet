@@ -3,9 +3,9 @@ import cli
 import io
 import system
 import ./affixes { Dictionary }
-import ./assembly
 import ./hunspell
 import ./hunspell_reader
+import ./remodel { remodel }
 import ./saving { Destination }
 import ./word_list { WordList }
 
@@ -77,7 +77,7 @@ fn build(file: cli.File, options: BuildOptions) {
     fail Failure { trouble: :cannot_start, message: "the output would overwrite {file.text()}" }
   }
 
-  dictionary = assembly.assemble(list.approved, assembly.Plan {}, options.max_groups)
+  dictionary = remodel(list, options.max_groups)
   destination.save(write_checked(dictionary)) catch e { fail not_saved(e) }
 }
 

@@ -65,7 +65,7 @@ test "build never overwrites the list" with scenarios {
   })
 }
 
-// Once there are rules, these two lists give group 1 different meanings.
+// These two lists give group 1 different meanings.
 const nouns = "cat\ncat\tcats\ndog\ndog\tdogs\n"
 const verbs = "jump\njump\tjumped\nwalk\nwalk\twalked\n"
 

@@ -1,0 +1,151 @@
+import random
+import ./hunspell { Files }
+import ./hunspell_reader
+import ./samples { list_of }
+import ./word_list { Listing }
+
+fn files_for(paradigms: Str, max_groups: Size) -> Files {
+  hunspell.write(remodel(list_of(paradigms), max_groups))
+}
+
+const heading = "SET UTF-8\nFLAG num\n"
+
+test "regular forms become rules, and irregular ones stay whole" {
+  expect files_for("amar amo amé; cantar canto canté; dar doy di; ir voy", 9) == Files {
+    aff: heading + "\nSFX 1 N 2\nSFX 1 ar o ar\nSFX 1 ar é ar\n",
+    dic: "7\namar/1\ncantar/1\ndar\ndi\ndoy\nir\nvoy\n",
+  }
+}
+
+test "the limit keeps the groups that save the most" {
+  paradigms = "ab abs; cb cbs; db dbs; eb ebed ebing; fb fbed fbing"
+  expect files_for(paradigms, 2).dic == "5\nab/2\ncb/2\ndb/2\neb/1\nfb/1\n"
+  expect files_for(paradigms, 1).dic == "8\nab\nabs\ncb\ncbs\ndb\ndbs\neb/1\nfb/1\n"
+  expect files_for(paradigms, 0).aff == heading
+}
+
+// A plain expander, written from Hunspell's manual. It calls nothing of the program's.
+fn model_rule(fields: [Str], word: Str) -> Text? {
+  (strip, add) =
+    (if fields[2] == "0" { "" } else { fields[2] }, if fields[3] == "0" { "" } else { fields[3] })
+  var places = List<List<Char>>(), is_inside = false
+  for letter in fields[4].chars {
+    if letter == '[' { places.push([]) }
+    if letter is '[' | ']' {
+      is_inside = letter == '['
+      continue
+    }
+
+    if is_inside { places[places.size - 1].push(letter) } else { places.push([letter]) }
+  }
+
+  letters = word.char_list()
+  if letters.size < places.size or word.size <= strip.size { return none }
+  for at, allowed in places {
+    if allowed != ['.'] and not allowed.has(letters[letters.size - places.size + at]) {
+      return none
+    }
+  }
+
+  // Some checkers strip without looking, so the condition has to see to this.
+  expect word.ends_with(strip)
+  word[..word.size - strip.size] + add
+}
+
+fn model_expand(files: Files) -> Set<Text> {
+  rules = files.aff.lines().map(line => line.split(' ').list()).filter(fields => fields.size == 5)
+  var spellings = Set<Text>()
+  for line in files.dic.lines()[1..] {
+    hidden = line.replace("\\/", "\t")
+    (escaped, flags) = hidden.cut('/')
+    word = escaped.replace("\t", "/")
+    spellings.add(word)
+    for fields in rules {
+      if (flags else "").split(',').has(fields[1]) and model_rule(fields, word) is some(form) {
+        spellings.add(form)
+      }
+    }
+  }
+
+  spellings
+}
+
+const plain_letters: List<Text> = ["a", "b", "é", "è", "A", "e\u{301}"]
+const awkward_letters: List<Text> = ["a", "é", "0", ".", "/", "\\", "[", "]", "^", "-", " a", "#"]
+
+fn any_word(edit rng: random.Rng, letters: [Text], least: Int, most: Int) -> Text {
+  var word = ""
+  for _ in 0..least + rng.below(most - least + 1) { word.add(letters[rng.below(letters.size)]) }
+  word
+}
+
+// A small language with few letters, so that its words often collide. Some forms are missing.
+fn language(seed: u32) -> List<(Text, Text)> {
+  var rng = random.new(seed), lines = List<(Text, Text)>()
+  letters = if rng.chance(0.6) { plain_letters } else { awkward_letters }
+  for _ in 0..1 + rng.below(5) {
+    var endings = List<Text>()
+    for _ in 0..2 + rng.below(4) { endings.push(any_word(edit rng, letters, 0, 2)) }
+    for _ in 0..1 + rng.below(8) {
+      root = any_word(edit rng, letters, 1, 3)
+      for ending in endings {
+        if rng.chance(0.9) { lines.push((root.trim() + endings[0], root.trim() + ending)) }
+      }
+    }
+  }
+
+  lines
+}
+
+fn list_from(lines: [(Text, Text)]) -> WordList {
+  var list = WordList.new()
+  for (base, form) in lines { list.add(Listing { base, form }) }
+  list
+}
+
+type SmallLimit = Int where 0 <= it <= 12
+
+test "the files expand to exactly the listed forms" (seed: u32, limit: SmallLimit) {
+  lines = language(seed)
+  dictionary = remodel(list_from(lines), limit)
+  files = hunspell.write(dictionary)
+
+  expect model_expand(files) == Set.of(lines.map(((_, form)) => form))
+  expect files.aff.count(" N ") <= limit
+  expect hunspell_reader.read(files) == dictionary
+}
+
+test "every change is used by two words or more" (seed: u32, limit: SmallLimit) {
+  dictionary = remodel(list_from(language(seed)), limit)
+  for at, group in dictionary.groups {
+    for rule in group.rules {
+      alike = group.rules.filter(other => other.strip == rule.strip and other.add == rule.add)
+      users = dictionary.entries.count(
+        entry => entry.groups.has(at) and alike.any(other => other.apply(entry.word) is not none)
+      )
+      expect users >= 2
+    }
+  }
+}
+
+// Assembly would hide a bad plan, by refusing its requests.
+test "the search asks only for what it may have, and saves what it counted" (
+  seed: u32,
+  limit: SmallLimit,
+) {
+  list = list_from(language(seed))
+  gathered = bundles.gather(changes.derive(list))
+  dictionary = remodel(list, limit)
+
+  for request in grouping.plan(gathered, limit).requests { expect dictionary.entries.has(request) }
+
+  counted = gathered.first_items(limit).sum(bundle => bundles.total_saving(bundle.users))
+  expect list.approved.size - dictionary.entries.size >= counted
+}
+
+test "the order of the lines makes no difference" (seed: u32, limit: SmallLimit) {
+  var lines = language(seed), rng = random.new(seed)
+  expected = remodel(list_from(lines), limit)
+  rng.shuffle(edit lines)
+  expect remodel(list_from(lines), limit) == expected
+}
