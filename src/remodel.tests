@@ -18,10 +18,27 @@ test "regular forms become rules, and irregular ones stay whole" {
 }
 
 test "the limit keeps the groups that save the most" {
-  paradigms = "ab abs; cb cbs; db dbs; eb ebed ebing; fb fbed fbing"
-  expect files_for(paradigms, 2).dic == "5\nab/2\ncb/2\ndb/2\neb/1\nfb/1\n"
-  expect files_for(paradigms, 1).dic == "8\nab\nabs\ncb\ncbs\ndb\ndbs\neb/1\nfb/1\n"
+  // These all end alike, so no group can be shared.
+  paradigms = "ban bans; can cans; pan pans; man maned maning; wan waned waning"
+  expect files_for(paradigms, 2).dic == "5\nban/2\ncan/2\nman/1\npan/2\nwan/1\n"
+  expect files_for(paradigms, 1).dic == "8\nban\nbans\ncan\ncans\nman/1\npan\npans\nwan/1\n"
   expect files_for(paradigms, 0).aff == heading
+}
+
+test "bundles share a group only if the limit calls for it" {
+  paradigms = "cat cats; dog dogs; day days; city cities; fly flies"
+  expect files_for(paradigms, 2).aff
+    == heading + "\nSFX 1 N 1\nSFX 1 0 s .\n\nSFX 2 N 1\nSFX 2 y ies y\n"
+  expect files_for(paradigms, 1) == Files {
+    aff: heading + "\nSFX 1 N 3\nSFX 1 0 s [gt]\nSFX 1 0 s ay\nSFX 1 y ies [lt]y\n",
+    dic: "5\ncat/1\ncity/1\nday/1\ndog/1\nfly/1\n",
+  }
+}
+
+test "a word that no condition can tell from the others stays whole, and the rest still share" {
+  nouns = "cat cats; dog dogs; pen pens; photo photos"
+  expect files_for("{nouns}; box boxes; bus buses; potato potatoes", 1).dic
+    == "8\nbox/1\nbus/1\ncat/1\ndog/1\npen/1\nphoto/1\npotato\npotatoes\n"
 }
 
 // A plain expander, written from Hunspell's manual. It calls nothing of the program's.

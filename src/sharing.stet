@@ -1,0 +1,116 @@
+// Lets several bundles share one group, where conditions can tell their words apart. So one group
+// can add "s" to "day", and turn the "y" of "city" into "ies".
+//
+// A word's *tail* is the most that a condition may look at: the ending that its bundle strips, and
+// a few letters before that. Words of different bundles can share a group if neither one's tail
+// ends with the other's.
+import ./affixes { Condition, Group, Rule }
+import ./changes { Change }
+import ./hunspell
+
+// This keeps conditions simple. With more, they'd begin to spell out single words.
+const context_letters = 2
+
+// A bundle's words all end in each thing that it strips, and so in the longest of them.
+pub fn ending_of(changes: [Change]) -> Text {
+  longest = changes.max_by(change => change.strip.size) else panic("a bundle has a change")
+  longest.strip
+}
+
+pub fn tail_of(word: Str, ending: Str) -> Text {
+  var rest = word.strip_suffix(ending) else panic("a bundle's words have its ending")
+  var start = rest.size
+  for _ in 0..context_letters {
+    letter = rest.next_back() else break
+    if not hunspell.is_literal(letter) { break }
+    start = rest.size
+  }
+
+  word[start..]
+}
+
+// Returns each way that the text ends, from "" to all of it.
+fn suffixes(text: Str) -> List<Str> {
+  var found = List<Str>()
+  for at in reverse 0..=text.size {
+    if text.is_boundary(at) { found.push(text[at..]) }
+  }
+
+  found
+}
+
+data Part { changes: List<Change>, tails: List<Text> }
+
+// Which of a group's parts have a tail with some suffix.
+type Owner = one(Size) | several
+
+pub type SharedGroup {
+  parts: List<Part> = [],
+  tails: Set<Text> = Set(),
+  owners: Map<Text, Owner> = Map(),  // For each suffix of each tail.
+}
+
+pub fn SharedGroup.new() -> SharedGroup { SharedGroup {} }
+
+pub fn SharedGroup.has_room_for(self, tail: Str) -> Bool {
+  not @owners.has(tail)
+    and not any at in 0..=tail.size { tail.is_boundary(at) and @tails.has(tail[at..]) }
+}
+
+pub fn SharedGroup.add(edit self, changes: [Change], tails: [Text]) {
+  require tails.all(tail => @has_room_for(tail))
+
+  part = Owner.one(@parts.size)
+  for tail in tails {
+    @tails.add(tail)
+    for suffix in suffixes(tail) {
+      edit owner = @owners.get_or_insert(suffix, part)
+      if owner != part { owner = :several }
+    }
+  }
+
+  @parts.push(Part { changes, tails })
+}
+
+// Hunspell has no ranges, but other checkers would take a dash between two letters for one.
+fn letter_list(letters: Set<Char>) -> Text {
+  letters.keys().sorted_by(letter => (letter == '-', letter)).map(letter => "{letter}").join("")
+}
+
+// Returns the shortest conditions that match all of a part's words, and no other word of the group.
+fn SharedGroup.conditions(self, part: Part) -> List<Condition> {
+  ending = ending_of(part.changes)
+  if @owners[ending] is :one(_) { return [Condition { ending }] }
+
+  var letters_before = Map<Text, Set<Char>>()
+  for tail in part.tails {
+    var rest = suffixes(tail).first_where(suffix => @owners[suffix] is :one(_))
+      else panic("no other part's tail ends with this one")
+    letter = rest.next_char() else panic("it's longer than the shared ending")
+    letters_before.get_or_insert(rest, Set()).add(letter)
+  }
+
+  conditions = letters_before.map((rest, letters) => {
+    listed = letter_list(letters)
+    if letters.size == 1 {
+      Condition { ending: listed + rest }
+    } else {
+      Condition { letters: listed, ending: rest }
+    }
+  })
+
+  conditions.sorted_by(condition => (condition.ending[..], condition.letters[..]))
+}
+
+pub fn SharedGroup.finish(self) -> Group {
+  var rules = List<Rule>()
+  for part in @parts {
+    for condition in @conditions(part) {
+      for change in part.changes {
+        rules.push(Rule { strip: change.strip, add: change.add, condition })
+      }
+    }
+  }
+
+  Group { rules }
+}
