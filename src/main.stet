@@ -6,6 +6,7 @@ import ./affixes { Dictionary }
 import ./hunspell
 import ./hunspell_reader
 import ./remodel { remodel }
+import ./report { report }
 import ./saving { Destination }
 import ./word_list { WordList }
 
@@ -79,10 +80,15 @@ fn build(file: cli.File, options: BuildOptions) {
 
   dictionary = remodel(list, options.max_groups)
   destination.save(write_checked(dictionary)) catch e { fail not_saved(e) }
+  io.write_stdout(report(list, dictionary, options.max_groups)) catch e { fail not_printed(e) }
 }
 
 fn not_saved(error: io.Error) -> Failure {
   Failure { trouble: :write_failed, message: "couldn't save: {error.unquoted()}" }
+}
+
+fn not_printed(error: io.Error) -> Failure {
+  Failure { trouble: :write_failed, message: "the output is incomplete: {error.unquoted()}" }
 }
 
 fn read_text(file: cli.File) -> Text {
@@ -101,7 +107,7 @@ fn expand(aff: cli.File, dic: cli.File) {
   var spellings = dictionary.expand().into_list()
   spellings.sort()
   io.with_stdout(add => for spelling in spellings { add("{spelling}\n") }) catch e {
-    fail Failure { trouble: :write_failed, message: "the output is incomplete: {e.unquoted()}" }
+    fail not_printed(e)
   }
 }
 

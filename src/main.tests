@@ -40,6 +40,34 @@ test "build writes every approved spelling, and no base word that isn't one" wit
   })
 }
 
+test "build reports what it saved, and the labels that it lost" with scenarios {
+  stdout = """
+    Approved spellings     6
+    Entries                4
+      stems with groups    2
+      kept whole           2
+    Entries saved          2
+    Groups                 1
+      allowed              5
+    Rules                  1
+    Unapproved base words  1
+    Labels lost            2
+
+    Lost label  Spellings  Example
+    N;PL                4  cats
+    N;SG                1  cat
+
+    """
+
+  with_tool(() => {
+    write_file(
+      "list",
+      "cat\tcat\tN;SG\ncat\tcats\tN;PL\ndog\ndog\tdogs\tN;PL\nox\toxen\tN;PL\nox\toxes\tN;PL\n",
+    )
+    expect run_command("build list -o out --max-groups 5") == CommandResult { stdout }
+  })
+}
+
 test "build refuses a bad list or bad options, and writes nothing" with scenarios {
   with_tool(() => {
     write_file("bad", "a\n\nb\t\n")

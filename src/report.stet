@@ -1,0 +1,53 @@
+// Tells the user what was saved, and which grammatical labels were lost.
+import unicode
+import ./affixes { Dictionary }
+import ./word_list { WordList }
+
+// The dictionary has no place for labels, so every label in the list is lost.
+pub data LostLabel { label: Text, spelling_count: Int, example: Text }
+
+fn lost_label(list: WordList, label: Str) -> LostLabel {
+  forms = Set.of(list.forms_by_label[label]).into_list()
+  first = forms.min_by(form => list.spelling(form)) else panic("a label is listed with a form")
+  LostLabel { label, spelling_count: forms.size, example: list.spelling(first) }
+}
+
+pub fn lost_labels(list: WordList) -> List<LostLabel> {
+  // Every label of the list is reported, and no other.
+  claim every label: Text {
+    list.forms_by_label.has(label) == result.any(lost => lost.label == label)
+  }
+
+  list.forms_by_label.keys().sorted().map(label => lost_label(list, label))
+}
+
+fn label_table(labels: [LostLabel]) -> Text {
+  var rows: List<List<Text>> = [["Lost label", "Spellings", "Example"]]
+  for lost in labels {
+    rows.push([lost.label, lost.spelling_count.with_commas(), lost.example])
+  }
+
+  unicode.format_table(rows, [:left, :right, :left])
+}
+
+pub fn report(list: WordList, dictionary: Dictionary, max_groups: Int) -> Text {
+  entries = dictionary.entries
+  whole = entries.count(entry => entry.groups.is_empty())
+  labels = lost_labels(list)
+  figures: List<(Text, Int)> = [
+    ("Approved spellings", list.approved.size),
+    ("Entries", entries.size),
+    ("  stems with groups", entries.size - whole),
+    ("  kept whole", whole),
+    ("Entries saved", list.approved.size - entries.size),
+    ("Groups", dictionary.groups.size),
+    ("  allowed", max_groups),
+    ("Rules", dictionary.groups.sum(group => group.rules.size)),
+    ("Unapproved base words", list.forms_by_base.count((base, _) => not list.approved.has(base))),
+    ("Labels lost", labels.size),
+  ]
+
+  rows: List<List<Text>> = figures.map(((name, figure)) => [name, figure.with_commas()])
+  summary = unicode.format_table(rows, [:left, :right])
+  if labels.is_empty() { summary } else { "{summary}\n{label_table(labels)}" }
+}
