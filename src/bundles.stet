@@ -54,10 +54,14 @@ fn Search.tally(edit self, stem: StemId, step: Int) {
   }
 }
 
-// Starts with all the stems that have `seed`, and adds one change at a time, dropping the stems
-// that lack it. Returns the best block on that path.
-fn Search.grow(edit self, seed: ChangeId) -> Block {
-  var members = @stems_by_change[seed].map(stem => (stem, 0)), options = List<ChangeId>()
+// Starts with the stems on which `seed` would save an entry, and adds one change at a time,
+// dropping the stems that lack it. Returns the best block on that path, if there's anything to
+// save.
+fn Search.grow(edit self, seed: ChangeId) -> Block? {
+  starters = @stems_by_change[seed].filter(stem => @saves(stem, seed))
+  if starters.size < min_stems { return none }
+
+  var members = starters.map(stem => (stem, 0)), options = List<ChangeId>()
   for (stem, _) in members {
     for each in @derivation.stems[stem].inflections {
       if @tallies[each.change].stems == 0 { options.push(each.change) }
@@ -84,6 +88,7 @@ fn Search.grow(edit self, seed: ChangeId) -> Block {
 
   for (stem, _) in members { @tally(stem, -1) }
 
+  // Other stems may have all of these changes too, and something to save by the later ones.
   path.truncate(best_size)
   stems = @stems_by_change[seed].filter(
     stem => path.all(change => @derivation.stems[stem].form_by(change) is not none)
@@ -144,12 +149,20 @@ fn first_seeds(derivation: Derivation) -> Heap<Seed> {
 // Returns the bundles, with those that save the most first. No two count the same saved entry.
 pub fn gather(derivation: Derivation) -> List<Bundle> {
   var search = Search.new(derivation), seeds = first_seeds(derivation), bundles = List<Bundle>()
-  while seeds.pop(is_more_hopeful) is some(seed) {
-    own_saving = search.stems_by_change[seed.change].count(stem => search.saves(stem, seed.change))
-    if own_saving < min_stems { continue }
 
-    // A block that's within 3% of the next hope is taken, which spares most of the regrowing.
-    block = search.grow(seed.change)
+  // What the latest block with each change saved. Changes that occur together tend to grow the same
+  // block, so once one of them has grown it, the others wait for that block's turn.
+  var latest_savings = Map<ChangeId, Int>()
+  while seeds.pop(is_more_hopeful) is some(seed) {
+    if latest_savings.get(seed.change) is some(saving) and saving < seed.hope {
+      seeds.push(Seed { change: seed.change, hope: saving }, is_more_hopeful)
+      continue
+    }
+
+    block = search.grow(seed.change) else continue
+    for change in block.changes { latest_savings[change] = block.saving }
+
+    // A block that's within 3% of the next hope is taken, which spares much regrowing.
     if seeds.peek().map(rival => block.saving >= rival.hope - rival.hope / 32) else true {
       bundles.push(search.take_block(block))
     }
