@@ -4,7 +4,7 @@
 // that has no gaps, and it saves an entry for each of its forms that no earlier bundle makes. To
 // find the best blocks is NP-hard, so we're greedy: grow a block from each change, take the best,
 // and repeat.
-import ./changes { Change, ChangeId, Derivation, Stem, StemId, min_stems }
+import ./changes { Change, ChangeId, Derivation, Stem, StemId }
 
 // A stem that has all of a bundle's changes, and the entries that the bundle saves on it.
 pub data User { word: Text, saving: Int }
@@ -59,7 +59,7 @@ fn Search.tally(edit self, stem: StemId, step: Int) {
 // save.
 fn Search.grow(edit self, seed: ChangeId) -> Block? {
   starters = @stems_by_change[seed].filter(stem => @saves(stem, seed))
-  if starters.size < min_stems { return none }
+  if starters.is_empty() { return none }
 
   var members = starters.map(stem => (stem, 0)), options = List<ChangeId>()
   for (stem, _) in members {
@@ -77,7 +77,7 @@ fn Search.grow(edit self, seed: ChangeId) -> Block? {
     saving = members.sum(((_, saved)) => saved)
     if saving > best_saving { (best_size, best_saving) = (path.size, saving) }
 
-    options.retain(change => change != next and @tallies[change].saving >= min_stems)
+    options.retain(change => change != next and @tallies[change].saving > 0)
     if saving + options.sum(change => @tallies[change].saving) <= best_saving { break }
 
     // This estimates the next block's saving, as if the stems that it drops were average ones.
@@ -113,12 +113,12 @@ fn Search.narrow(
   kept
 }
 
-// Marks the block's forms as made, and leaves out the changes and stems that add too little.
+// Marks the block's forms as made, and leaves out the changes and stems that save nothing.
 fn Search.take_block(edit self, block: Block) -> Bundle {
   var users = block.stems.map(stem => User { word: @derivation.stems[stem].word, saving: 0 })
   var kept = List<Change>()
   for change in block.changes {
-    if block.stems.count(stem => @saves(stem, change)) < min_stems { continue }
+    if not block.stems.any(stem => @saves(stem, change)) { continue }
 
     kept.push(@derivation.changes[change])
     for at, stem in block.stems {

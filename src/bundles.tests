@@ -26,6 +26,10 @@ test "a wide bundle comes before a common change if it saves more, and after it 
     == [">s: a=1 b=1 c=1 d=1 e=1 jump=1 walk=1", ">ed >ing: jump=2 walk=2"]
 }
 
+test "a regular form isn't left whole for being the last with its change" {
+  expect gathered("{verbs}; cat cats") == [">ed >ing >s: jump=3 walk=3", ">s: cat=1"]
+}
+
 test "a form that's a stem itself saves nothing, and doesn't keep its verb out" {
   expect gathered("{verbs}; paint paints painted painting; painting paintings; cat cats")
     == [">ed >ing >s: jump=3 paint=2 walk=3", ">s: cat=1 painting=1"]

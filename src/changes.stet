@@ -3,7 +3,7 @@ import ./hunspell
 import ./word_list { SpellingId, WordList }
 
 // A change that fewer stems have is irregular, and never becomes a rule.
-pub const min_stems = 2
+const min_stems = 2
 
 pub data Change { strip: Text, add: Text }
 

@@ -2,7 +2,7 @@
 import ./affixes { Entry }
 import ./assembly { Plan }
 import ./bundles { Bundle, User, total_saving }
-import ./changes { Change, min_stems }
+import ./changes { Change }
 import ./sharing { SharedGroup }
 
 // The users of a bundle that have one tail. No condition can part them.
@@ -18,17 +18,8 @@ fn clusters_of(bundle: Bundle) -> List<Cluster> {
   by_tail.map((tail, users) => Cluster { tail, users, saving: total_saving(users) })
 }
 
-// What the clusters that fit in the group would save there, if they're enough to share a rule.
 fn saving_in(group: SharedGroup, clusters: [Cluster]) -> Int {
-  var saving = 0, user_count = 0
-  for cluster in clusters {
-    if group.has_room_for(cluster.tail) {
-      saving += cluster.saving
-      user_count += cluster.users.size
-    }
-  }
-
-  if user_count >= min_stems { saving } else { 0 }
+  clusters.sum(cluster => if group.has_room_for(cluster.tail) { cluster.saving } else { 0 })
 }
 
 type Planner { groups: List<SharedGroup> = [], groups_by_word: Map<Text, List<Size>> = Map() }

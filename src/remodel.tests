@@ -132,15 +132,30 @@ test "the files expand to exactly the listed forms" (seed: u32, limit: SmallLimi
   expect hunspell_reader.read(files) == dictionary
 }
 
-test "every change is used by two words or more" (seed: u32, limit: SmallLimit) {
-  dictionary = remodel(list_from(language(seed)), limit)
-  for at, group in dictionary.groups {
+test "no change of ending is made up for one word" (seed: u32, limit: SmallLimit) {
+  lines = language(seed)
+  for group in remodel(list_from(lines), limit).groups {
     for rule in group.rules {
-      alike = group.rules.filter(other => other.strip == rule.strip and other.add == rule.add)
-      users = dictionary.entries.count(
-        entry => entry.groups.has(at) and alike.any(other => other.apply(entry.word) is not none)
-      )
-      expect users >= 2
+      stems = Set.of(lines.map(((_, form)) => form)).filter(stem => {
+        stem.strip_suffix(rule.strip) is some(root)
+          and lines.any(
+            ((base, form)) => form == root + rule.add and (base == stem or lines.has((base, stem)))
+          )
+      })
+
+      expect stems.size >= 2
+    }
+  }
+}
+
+test "with groups to spare, only stems and irregular forms have entries" (seed: u32) {
+  list = list_from(language(seed))
+  stems = changes.derive(list).stems
+  words = Set.of(remodel(list, hunspell.max_groups).entries.map(entry => entry.word))
+  for stem in stems {
+    for each in stem.inflections {
+      expect not words.has(list.spelling(each.form))
+        or stems.any(other => other.spelling == each.form)
     }
   }
 }
