@@ -17,11 +17,10 @@ pub data Rule { strip: Text, add: Text, condition: Condition = Condition {} }
 // Returns the form that the rule makes of `word`, if it applies. As in Hunspell, a rule never
 // strips a whole word.
 pub fn Rule.apply(self, word: Str) -> Text? {
+  claim (result is not none)
+    == (@condition.matches(word) and @strip.size < word.size and word.ends_with(@strip))
   claim if result is some(form) {
-    @condition.matches(word)
-      and @strip.size < word.size
-      and word.ends_with(@strip)
-      and form.bytes == word.bytes[..word.size - @strip.size] + @add.bytes
+    form.bytes == word.bytes[..word.size - @strip.size] + @add.bytes
   }
 
   root = word.strip_suffix(@strip) else return none

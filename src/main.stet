@@ -29,6 +29,9 @@ type GroupLimit = Int where 0 <= it <= hunspell.max_groups
 Command is cli.Cli
 BuildOptions is cli.Cli { out as "-o --out FOLDER", name as "--name NAME" }
 
+claim never uses files except [files.read, Destination.save]
+claim never uses Destination.save except [build]
+
 table Trouble  | exit_code: u8 {
   bad_input    | 1
   cannot_start | 2
@@ -71,6 +74,14 @@ fn write_checked(dictionary: Dictionary) -> hunspell.Files {
 }
 
 fn build(file: cli.File, options: BuildOptions) {
+  // The files that are saved read back as just the list's spellings, within the limit.
+  claim before Destination.save(_, files) {
+    last read_list(file) returned list
+      and last hunspell_reader.read(files) returned saved
+      and saved.groups.size <= options.max_groups
+      and every spelling: Text { saved.spells(spelling) == list.approved.has(spelling) }
+  }
+
   list = read_list(file)
   destination = Destination.new(options.out.path(), options.name)
   is_clash = destination.would_overwrite(file.path()) catch e { fail not_saved(e) }
