@@ -35,11 +35,16 @@ fn change_between(stem: Str, form: Str) -> Change? {
   Change { strip, add }
 }
 
-// An entry is itself a spelling, so a base word that isn't approved can't be one. The word's
-// shortest form stands in for it.
+fn distance(base: Str, form: Str) -> (Int, Int, Text) {
+  (-base.common_prefix(form).size, form.char_count(), form)
+}
+
+// An entry is itself a spelling, so a base word that isn't approved can't be one. The form that
+// begins most like it stands in, which passes over the irregular ones. Of several, the shortest
+// does.
 fn choose_stem(list: WordList, base: Str, forms: [SpellingId]) -> SpellingId {
   list.approved.position(base)
-    else forms.min_by(form => (list.spelling(form).char_count(), list.spelling(form)))
+    else forms.min_by(form => distance(base, list.spelling(form)))
     else panic("a base word is listed with a form")
 }
 

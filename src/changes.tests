@@ -29,6 +29,10 @@ test "the shortest form stands in for a base word that isn't approved" {
     == ["lupi i>o i>us", "servi i>o i>us"]
 }
 
+test "an irregular form doesn't stand in, however short it is" {
+  expect derived("lup- lupo lupi ax; serv- servi servo") == ["lupi i>o", "servi i>o"]
+}
+
 test "words with one stem are pooled" {
   expect derived("ab abs; x- ab abed; cd cds cded") == ["ab >ed >s", "cd >ed >s"]
 }
