@@ -1,5 +1,7 @@
 // These tests run the real main on a simulated machine.
-import server/scenarios { CommandResult, check_concurrent, read_file, run_command, write_file }
+import server/scenarios {
+  CommandResult, check_concurrent, read_file, run_command, set_disk_fault, write_file,
+}
 
 fn with_tool(scene: fn()) { scenarios.run(main, autostart: false, scene) }
 
@@ -98,6 +100,21 @@ const nouns = "cat\ncat\tcats\ndog\ndog\tdogs\n"
 const verbs = "jump\njump\tjumped\nwalk\nwalk\twalked\n"
 
 fn saved_pair() -> (Text?, Text?) { (read_file("out/words.aff"), read_file("out/words.dic")) }
+
+test "a full disk leaves the old files, and is reported" with scenarios {
+  with_tool(() => {
+    write_file("nouns", nouns)
+    write_file("verbs", verbs)
+    expect run_command("build nouns -o out").exit_code == 0
+    old_pair = saved_pair()
+
+    set_disk_fault(:full)
+    failed = run_command("build verbs -o out")
+    expect failed.exit_code == 3 and failed.stdout == ""
+    expect failed.stderr.starts_with("affixer: couldn't save: ")
+    expect saved_pair() == old_pair
+  })
+}
 
 test "whatever fails, a dictionary is only ever beside its own rules" with scenarios {
   with_tool(() => {
