@@ -20,3 +20,21 @@
 6. No grammatical label is lost without my being told.
 7. A run that fails or is cut off never harms my list, and never leaves one run's rules beside
    another run's dictionary.
+
+## Other rules
+- "Exactly" is about the expansion. A checker still has its own leniency: Hunspell accepts "Cat" for
+  "cat", and two approved words joined by a hyphen.
+- Spellings aren't normalized, so an é that's one character differs from one that's two.
+- The order of the list's lines, repeated lines and blank lines make no difference.
+- If a base word isn't approved, the form that begins most like it is the stem, and of several the
+  shortest. The report counts such words.
+- A rule never strips a whole word, and there are no prefix rules, so "went" and "gemacht" stay whole.
+- A form also stays whole if no rule could spell its change: the ending is just "0" or has a space
+  or a slash, or what's stripped has one of `[ ] . ^ \`. A word that ends in `\` gets no groups.
+- A condition looks at the longest ending that its bundle strips, and at most two letters before it.
+- A list is refused, at its first bad line, for a fourth field, or for a word that's empty, has a
+  space at either end or a control character, or that Hunspell would take for a note ("a po:b").
+  So is a list with no words.
+- The whole third field is one label, so "N;PL" isn't split.
+- `build` replaces earlier output. If it's stopped just as it does so, the .dic file may be missing,
+  and .draft files may be left. Running it again mends both.
