@@ -59,16 +59,7 @@ pub fn Entry.spellings(self, groups: [Group]) -> List<Text> {
   claim every spelling: Text { result.has(spelling) == @spells(groups, spelling) }
 
   var spellings: List<Text> = [@word]
-  for done, at in @groups {
-    invariant every spelling: Text {
-      spellings.has(spelling)
-        == (@word == spelling or any seen in @groups[..done] {
-          seen < groups.size and groups[seen].makes(@word, spelling)
-        })
-    }
-
-    spellings.append(groups[at].forms(@word))
-  }
+  for at in @groups { spellings.append(groups[at].forms(@word)) }
 
   spellings
 }
