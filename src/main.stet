@@ -82,6 +82,13 @@ fn build(file: cli.File, options: BuildOptions) {
       and every spelling: Text { saved.spells(spelling) == list.approved.has(spelling) }
   }
 
+  // A build succeeds only if it has printed the whole report on that list.
+  claim if succeeds {
+    last read_list(file) returned list
+      and last remodel returned dictionary
+      and io.printed() == report(list, dictionary, options.max_groups).bytes
+  }
+
   list = read_list(file)
   destination = Destination.new(options.out.path(), options.name)
   is_clash = destination.would_overwrite(file.path()) catch e { fail not_saved(e) }

@@ -70,6 +70,14 @@ test "build reports what it saved, and the labels that it lost" with scenarios {
   })
 }
 
+test "build reports a label whole, however long it is" with scenarios {
+  label = each("V;IND;PST;3;SG", "3ª persona del pretérito", "V;".repeat(200))
+  with_tool(() => {
+    write_file("list", "amar\tamó\t{label}\n")
+    expect run_command("build list -o out").stdout.ends_with("\n{label}          1  amó\n")
+  })
+}
+
 test "build refuses a bad list or bad options, and writes nothing" with scenarios {
   with_tool(() => {
     write_file("bad", "a\n\nb\t\n")

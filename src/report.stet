@@ -13,27 +13,44 @@ fn lost_label(list: WordList, label: Str) -> LostLabel {
 }
 
 pub fn lost_labels(list: WordList) -> List<LostLabel> {
-  // Every label of the list is reported, and no other.
+  // Every label of the list is reported, and no other, each with a spelling that had it.
   claim every label: Text {
-    list.forms_by_label.has(label) == result.any(lost => lost.label == label)
+    if list.has_label(label) { result.any(lost => lost.label == label) }
   }
+
+  claim every lost in result { list.gives(lost.label, lost.example) }
 
   list.forms_by_label.keys().sorted().map(label => lost_label(list, label))
 }
 
-fn label_table(labels: [LostLabel]) -> Text {
+fn label_rows(list: WordList) -> List<List<Text>> {
+  // Below the heading, every label of the list has a row, and no other does.
+  claim result.size >= 1 and every row in result { row.size == 3 }
+  claim every label: Text {
+    if list.has_label(label) { result[1..].any(row => row[0] == label) }
+  }
+
+  claim every row in result[1..] { list.gives(row[0], row[2]) }
+
   var rows: List<List<Text>> = [["Lost label", "Spellings", "Example"]]
-  for lost in labels {
+  for lost in lost_labels(list) {
     rows.push([lost.label, lost.spelling_count.with_commas(), lost.example])
   }
 
-  unicode.format_table(rows, [:left, :right, :left])
+  rows
 }
 
+const label_columns: List<unicode.Align> = [:left, :right, :left]
+
 pub fn report(list: WordList, dictionary: Dictionary, max_groups: Int) -> Text {
+  // If the list has any label, the report ends with the whole table of them.
+  claim if (any label: Text { list.has_label(label) }) {
+    result.ends_with(unicode.format_table(label_rows(list), label_columns))
+  }
+
   entries = dictionary.entries
   whole = entries.count(entry => entry.groups.is_empty())
-  labels = lost_labels(list)
+  labels = list.forms_by_label
   figures: List<(Text, Int)> = [
     ("Approved spellings", list.approved.size),
     ("Entries", entries.size),
@@ -49,5 +66,7 @@ pub fn report(list: WordList, dictionary: Dictionary, max_groups: Int) -> Text {
 
   rows: List<List<Text>> = figures.map(((name, figure)) => [name, figure.with_commas()])
   summary = unicode.format_table(rows, [:left, :right])
-  if labels.is_empty() { summary } else { "{summary}\n{label_table(labels)}" }
+  if labels.is_empty() { return summary }
+
+  "{summary}\n{unicode.format_table(label_rows(list), label_columns)}"
 }

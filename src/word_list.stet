@@ -12,6 +12,10 @@ pub table Problem | message: Str {
 // One line of the list. The label is empty if there's none.
 pub data Listing { base: Str, form: Str, label: Str = "" }
 
+pub spec fn Listing.gives(self, label: Text, spelling: Text) -> Bool {
+  label != "" and label == @label and spelling == @form
+}
+
 fn check_word(word: Str) {
   if word.is_empty() { fail Problem.empty_word }
   if word.starts_with(" ") or word.ends_with(" ") { fail Problem.stray_space }
@@ -43,13 +47,39 @@ pub type WordList {
   pub readonly forms_by_base: Map<Text, List<SpellingId>> = Map(),   // These may have repeats.
   pub readonly forms_by_label: Map<Text, List<SpellingId>> = Map(),  // So may these.
 }
+  claim every _, forms in @forms_by_label {
+    not forms.is_empty() and every form in forms { form < @approved.size }
+  }
 
-pub fn WordList.new() -> WordList { WordList {} }
+// Whether the list gives this label to this spelling.
+pub spec fn WordList.gives(self, label: Text, spelling: Text) -> Bool {
+  @forms_by_label.get(label) is some(forms)
+    and @approved.position(spelling) is some(form)
+    and forms.has(form)
+}
+
+pub spec fn WordList.has_label(self, label: Text) -> Bool {
+  any spelling: Text { @gives(label, spelling) }
+}
+
+pub fn WordList.new() -> WordList {
+  claim result.approved.is_empty() and result.forms_by_label.is_empty()
+
+  WordList {}
+}
 
 pub fn WordList.add(edit self, listing: Listing) {
   // A line approves its form, and nothing else, not even its base word.
   claim every spelling: Text {
     @approved.has(spelling) == ((old @approved).has(spelling) or spelling == listing.form)
+  }
+
+  // Its label, if it has one, is kept for that form, and no other label comes or goes.
+  claim every label: Text {
+    every spelling: Text {
+      @gives(label, spelling)
+        == ((old self).gives(label, spelling) or listing.gives(label, spelling))
+    }
   }
 
   @approved.add(listing.form)
