@@ -44,16 +44,53 @@ fn bad_line(file: cli.File, line_number: Int, message: Str) -> Failure {
   Failure { trouble: :bad_input, message: "{file.text()}:{line_number}: {message}" }
 }
 
-fn read_list(file: cli.File) -> WordList {
-  var list = WordList.new(), line_number = 0
-  io.reader(file.path()).each_line(line => {
-    line_number += 1
-    if word_list.parse_line(line) is some(listing) { list.add(listing) }
-  }) catch e {
-    fail match e {
-      word_list.Problem(problem) => bad_line(file, line_number, problem.message)
-      io.Error(error) => Failure { trouble: :cannot_start, message: error.unquoted() }
+// Whether the list has the forms and the labels of the lines that were read, and no others.
+spec fn is_as_read(list: WordList) -> Bool {
+  has_forms = every spelling: Text {
+    list.approved.has(spelling) == any io.Reader.read_line(_, _) returned next {
+      next is some(line) and word_list.line_approves(line, spelling)
     }
+  }
+
+  has_labels = every label: Text {
+    every spelling: Text {
+      list.gives(label, spelling) == any io.Reader.read_line(_, _) returned next {
+        next is some(line) and word_list.line_gives(line, label, spelling)
+      }
+    }
+  }
+
+  has_forms and has_labels
+}
+
+fn read_lines(file: cli.File) -> WordList {
+  // It reads to the end of the file, and passes over no line.
+  claim if succeeds {
+    last io.Reader.read_line returned none and is_as_read(result)
+  }
+
+  var input = io.reader(file.path()), list = WordList.new(), line_number = 0
+  while input.read_line() is some(line) {
+    invariant is_as_read(list)
+
+    line_number += 1
+    parsed = word_list.parse_line(line) catch problem {
+      fail bad_line(file, line_number, problem.message)
+    }
+
+    if parsed is some(listing) { list.add(listing) }
+  }
+
+  list
+}
+
+fn read_list(file: cli.File) -> WordList {
+  claim if succeeds {
+    last io.Reader.read_line returned none and is_as_read(result)
+  }
+
+  list = read_lines(file) catch io.Error(error) {
+    fail Failure { trouble: :cannot_start, message: error.unquoted() }
   }
 
   // Hunspell can't load a dictionary with no entries.

@@ -22,8 +22,39 @@ fn check_word(word: Str) {
   if not hunspell.can_list(word) { fail Problem.unwritable }
 }
 
+// What a line means: its form is its second field, or its only one, byte for byte.
+pub spec fn line_approves(line: [u8], spelling: Text) -> Bool {
+  fields = line.parts('\t')
+  line.utf8() is some(text)
+    and not text.is_blank()
+    and fields.get(min(fields.size - 1, 1)) == spelling.bytes
+}
+
+// Its label is its third field, without the spaces around it.
+pub spec fn line_gives(line: [u8], label: Text, spelling: Text) -> Bool {
+  line_approves(line, spelling)
+    and label != ""
+    and line.parts('\t') is [_, _, third]
+    and third.trim() == label.bytes
+}
+
 // Returns none for a blank line. A word that's alone on its line is its own base.
 pub fn parse_line(line: [u8]) -> Listing? {
+  claim if succeeds {
+    every spelling: Text {
+      line_approves(line, spelling) == (result is some(listing) and listing.form == spelling)
+    }
+  }
+
+  claim if succeeds {
+    every label: Text {
+      every spelling: Text {
+        line_gives(line, label, spelling)
+          == (result is some(listing) and listing.gives(label, spelling))
+      }
+    }
+  }
+
   text = line.utf8() else fail Problem.not_utf8
   if text.is_blank() { return none }
 
