@@ -5,10 +5,17 @@
 pub data Condition { letters: Text = "", ending: Text = "" }
 
 pub fn Condition.matches(self, word: Str) -> Bool {
+  // It goes by whole characters, and not by bytes.
+  claim result
+    == (word.strip_suffix(@ending) is some(before)
+      and (@letters.is_empty()
+        or (utf8_chars(before).last() is some(letter) and utf8_chars(@letters).has(letter))))
+
   var rest = word.strip_suffix(@ending) else return false
   if @letters.is_empty() { return true }
 
   last = rest.next_back() else return false
+  proof utf8_chars_cut(word[..word.size - @ending.size], rest.size)
   @letters.chars.has(last)
 }
 
