@@ -34,7 +34,7 @@
 - A condition looks at the longest ending that its bundle strips, and at most two letters before it.
 - A list is refused, at its first bad line, for a fourth field, or for a word that's empty, has a
   space at either end or a control character, or that Hunspell would take for a note ("a po:b").
-  So is a list with no words.
+  So is a list with no words, or with a control character inside a label.
 - The whole third field is one label, so "N;PL" isn't split.
 - `build` replaces earlier output. If it's stopped just as it does so, the .dic file may be missing,
   and .draft files may be left. Running it again mends both.

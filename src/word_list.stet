@@ -7,6 +7,7 @@ pub table Problem | message: Str {
   empty_word      | "a base word or a form is empty"
   stray_space     | "a word begins or ends with a space"
   unwritable      | "a word has a control character, or looks to Hunspell like a note, as in \"a po:b\""
+  garbled_label   | "the label has a control character"
 }
 
 // One line of the list. The label is empty if there's none.
@@ -67,6 +68,10 @@ pub fn parse_line(line: [u8]) -> Listing? {
 
   check_word(listing.base)
   check_word(listing.form)
+
+  // The report couldn't show such a label, and a stray CR in it may hide the words that follow.
+  if listing.label.has_controls() { fail Problem.garbled_label }
+
   listing
 }
 

@@ -13,6 +13,10 @@ test "a doubtful line is refused, and not mended" {
   expect parse_line(each("a\tb\rc", "a\ta po:b")) fails :unwritable
 }
 
+test "a label can't swallow the next words, or differ from another by what can't be shown" {
+  expect parse_line(each("a\tb\tN\rParis\rRome", "a\tb\tN\u{1}")) fails :garbled_label
+}
+
 test "accents, their encoding and capitals all make a different spelling" {
   var list = WordList.new()
   for form in ["café", "cafe", "Café", "cafe\u{301}", "café"] {
