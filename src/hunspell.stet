@@ -8,8 +8,10 @@ pub data Files { aff: Text, dic: Text }
 
 // Whether a line of the .dic file can spell this word. Hunspell takes a space, two bytes and a
 // colon, as in "a po:noun", for the start of a grammatical note, and has no way to escape that.
+// A slash is written as two bytes.
 pub fn can_list(word: Str) -> Bool {
-  starts_note = any at in 3..word.size { word[at] == ':' and word[at - 3] == ' ' }
+  starts_note = word.contains(" /:")
+    or any at in 3..word.size { word[at] == ':' and word[at - 3] == ' ' }
   not word.is_empty() and word.trim() == word and not word.has_controls() and not starts_note
 }
 

@@ -42,7 +42,7 @@ test "a dictionary is written in Hunspell's format" {
 
 test "words that a .dic file can and can't hold" {
   expect can_list(each("a", "et al.", "EU:n", "km/h", "a\\", "0", "#1", "a b:c"))
-  expect not can_list(each("", " a", "a ", "a\tb", "a\rb", "a po:noun", "a é:b"))
+  expect not can_list(each("", " a", "a ", "a\tb", "a\rb", "a po:noun", "a é:b", "a /:b"))
   expect can_carry_groups("a\\b") and not can_carry_groups("a\\")
 }
 

@@ -65,6 +65,16 @@ test "any word that can be listed reads back the same" (pieces: List<Awkward>, w
   expect read(hunspell.write(dictionary)) == dictionary
 }
 
+// Our reader judges a word by `can_list` too, so reading it back can't show this.
+test "no line that's written has what Hunspell takes for a note" {
+  pieces = [each(Awkward.all), each(Awkward.all), each(Awkward.all)]
+  word = "a " + pieces.map(piece => piece.text).join("") + "b"
+  if not hunspell.can_list(word) { return }
+
+  line = hunspell.write(Dictionary { groups: [], entries: [Entry { word }] }).dic.lines()[1]
+  for at in 0..line.size - 3 { expect line[at] != ' ' or line[at + 3] != ':' }
+}
+
 test "damaged files are read or refused, with no panic" (
   position: u16,
   new_byte: u8?,
