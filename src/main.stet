@@ -119,6 +119,11 @@ fn build(file: cli.File, options: BuildOptions) {
       and every spelling: Text { saved.spells(spelling) == list.approved.has(spelling) }
   }
 
+  // Nothing is saved to a place that wasn't first found to be clear of the list.
+  claim before Destination.save(place, _) {
+    last Destination.would_overwrite(place, file.path()) returned false
+  }
+
   // A build succeeds only if it has printed the whole report on that list.
   claim if succeeds {
     last read_list(file) returned list

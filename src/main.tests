@@ -1,6 +1,6 @@
 // These tests run the real main on a simulated machine.
 import server/scenarios {
-  CommandResult, check_concurrent, read_file, run_command, set_disk_fault, write_file,
+  CommandResult, check_concurrent, main_host, read_file, run_command, set_disk_fault, write_file,
 }
 
 fn with_tool(scene: fn()) { scenarios.run(main, autostart: false, scene) }
@@ -121,6 +121,21 @@ test "a full disk leaves the old files, and is reported" with scenarios {
     expect failed.exit_code == 3 and failed.stdout == ""
     expect failed.stderr.starts_with("affixer: couldn't save: ")
     expect saved_pair() == old_pair
+  })
+}
+
+test "a disk with room for the rules alone leaves the old files, and no drafts" with scenarios {
+  with_tool(() => {
+    write_file("nouns", nouns)
+    write_file("verbs", verbs + "a".repeat(50_000))
+    expect run_command("build nouns -o out").exit_code == 0
+    old_pair = saved_pair()
+
+    main_host().edit_disk((edit disk) => disk.free_bytes = 20_000)
+    expect run_command("build verbs -o out")
+      == refusal(3, "couldn't save: out/words.dic.draft: the disk is full")
+    expect saved_pair() == old_pair
+    expect read_file("out/words.aff.draft") is none and read_file("out/words.dic.draft") is none
   })
 }
 

@@ -28,5 +28,26 @@ diff expected out
 expect_exit 2 "$PROGRAM" expand missing.aff words.dic
 expect_text err 'no such file or folder'
 
+# The list is safe under any of its names.
+printf 'cat\tcats\tN;PL\n' > list
+mkdir kept
+cp list kept/words.dic
+ln -s kept/words.dic soft_link
+ln kept/words.dic hard_link
+ln -s kept folder_link
+for name in soft_link hard_link folder_link/words.dic kept/../kept/words.dic; do
+  expect_exit 2 "$PROGRAM" build $name --out kept
+  expect_text err 'the output would overwrite'
+done
+expect_exit 2 "$PROGRAM" build kept/words.dic --out folder_link
+expect_exit 3 "$PROGRAM" build kept/words.dic --out kept/missing/..
+cmp list kept/words.dic
+
+# A build whose report of lost labels can't be printed doesn't pass for a success.
+if [ -c /dev/full ]; then
+  expect_exit 3 sh -c '"$PROGRAM" build list --out built > /dev/full'
+  expect_text err 'the output is incomplete'
+fi
+
 expect_exit 0 "$PROGRAM" --help
 expect_text out usage
