@@ -27,6 +27,9 @@ test "a change that only one stem has is dropped, however often it's listed" {
 test "the shortest form stands in for a base word that isn't approved" {
   expect derived("lup- lupus lupo lupi; serv- servi servo servus")
     == ["lupi i>o i>us", "servi i>o i>us"]
+
+  // It's shortest in letters, and not in bytes.
+  expect derived("lup- lupéé lupabc; serv- servéé servabc") == ["lupéé éé>abc", "servéé éé>abc"]
 }
 
 test "an irregular form doesn't stand in, however short it is" {

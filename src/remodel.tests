@@ -1,8 +1,8 @@
 import random
 import ./hunspell { Files }
 import ./hunspell_reader
-import ./samples { list_of }
-import ./word_list { Listing }
+import ./model
+import ./samples { language, list_from, list_of }
 
 fn files_for(paradigms: Str, max_groups: Size) -> Files {
   hunspell.write(remodel(list_of(paradigms), max_groups))
@@ -87,39 +87,6 @@ fn model_expand(files: Files) -> Set<Text> {
   spellings
 }
 
-const plain_letters: List<Text> = ["a", "b", "é", "è", "A", "e\u{301}"]
-const awkward_letters: List<Text> = ["a", "é", "0", ".", "/", "\\", "[", "]", "^", "-", " a", "#"]
-
-fn any_word(edit rng: random.Rng, letters: [Text], least: Int, most: Int) -> Text {
-  var word = ""
-  for _ in 0..least + rng.below(most - least + 1) { word.add(letters[rng.below(letters.size)]) }
-  word
-}
-
-// A small language with few letters, so that its words often collide. Some forms are missing.
-fn language(seed: u32) -> List<(Text, Text)> {
-  var rng = random.new(seed), lines = List<(Text, Text)>()
-  letters = if rng.chance(0.6) { plain_letters } else { awkward_letters }
-  for _ in 0..1 + rng.below(5) {
-    var endings = List<Text>()
-    for _ in 0..2 + rng.below(4) { endings.push(any_word(edit rng, letters, 0, 2)) }
-    for _ in 0..1 + rng.below(8) {
-      root = any_word(edit rng, letters, 1, 3)
-      for ending in endings {
-        if rng.chance(0.9) { lines.push((root.trim() + endings[0], root.trim() + ending)) }
-      }
-    }
-  }
-
-  lines
-}
-
-fn list_from(lines: [(Text, Text)]) -> WordList {
-  var list = WordList.new()
-  for (base, form) in lines { list.add(Listing { base, form }) }
-  list
-}
-
 type SmallLimit = Int where 0 <= it <= 12
 
 test "the files expand to exactly the listed forms" (seed: u32, limit: SmallLimit) {
@@ -145,6 +112,30 @@ test "no change of ending is made up for one word" (seed: u32, limit: SmallLimit
 
       expect stems.size >= 2
     }
+  }
+}
+
+test "only regular forms are saved, and only by regular changes" (seed: u32, limit: SmallLimit) {
+  lines = language(seed)
+  paradigms = model.paradigms(lines)
+  dictionary = remodel(list_from(lines), limit)
+
+  for (_, form) in lines {
+    expect dictionary.entries.any(entry => entry.word == form) or model.is_regular(paradigms, form)
+  }
+
+  for group in dictionary.groups {
+    for rule in group.rules {
+      expect paradigms.any(paradigm => paradigm.forms.has((rule.strip, rule.add)))
+    }
+  }
+}
+
+test "with groups to spare, every regular form is saved unless it's a stem" (seed: u32) {
+  lines = language(seed)
+  paradigms = model.paradigms(lines)
+  for entry in remodel(list_from(lines), hunspell.max_groups).entries {
+    expect not model.is_regular(paradigms, entry.word) or model.is_stem(paradigms, entry.word)
   }
 }
 
@@ -179,5 +170,15 @@ test "the order of the lines makes no difference" (seed: u32, limit: SmallLimit)
   var lines = language(seed), rng = random.new(seed)
   expected = remodel(list_from(lines), limit)
   rng.shuffle(edit lines)
+  expect remodel(list_from(lines), limit) == expected
+}
+
+test "repeated lines make no difference" (seed: u32, limit: SmallLimit) {
+  var lines = language(seed), rng = random.new(seed)
+  expected = remodel(list_from(lines), limit)
+  for line in language(seed) {
+    for _ in 0..rng.below(3) { lines.push(line) }
+  }
+
   expect remodel(list_from(lines), limit) == expected
 }

@@ -1,4 +1,5 @@
 // Helpers for the tests of several modules.
+import random
 import ./word_list { Listing, WordList }
 
 // Reads paradigms such as "go goes went; cat cats". The first word of each is its base, and is
@@ -12,5 +13,38 @@ pub fn list_of(paradigms: Str) -> WordList {
     }
   }
 
+  list
+}
+
+const plain_letters: List<Text> = ["a", "b", "é", "è", "A", "e\u{301}"]
+const awkward_letters: List<Text> = ["a", "é", "0", ".", "/", "\\", "[", "]", "^", "-", " a", "#"]
+
+pub fn any_word(edit rng: random.Rng, letters: [Text], least: Int, most: Int) -> Text {
+  var word = ""
+  for _ in 0..least + rng.below(most - least + 1) { word.add(letters[rng.below(letters.size)]) }
+  word
+}
+
+// A small language with few letters, so that its words often collide. Some forms are missing.
+pub fn language(seed: u32) -> List<(Text, Text)> {
+  var rng = random.new(seed), lines = List<(Text, Text)>()
+  letters = if rng.chance(0.6) { plain_letters } else { awkward_letters }
+  for _ in 0..1 + rng.below(5) {
+    var endings = List<Text>()
+    for _ in 0..2 + rng.below(4) { endings.push(any_word(edit rng, letters, 0, 2)) }
+    for _ in 0..1 + rng.below(8) {
+      root = any_word(edit rng, letters, 1, 3)
+      for ending in endings {
+        if rng.chance(0.9) { lines.push((root.trim() + endings[0], root.trim() + ending)) }
+      }
+    }
+  }
+
+  lines
+}
+
+pub fn list_from(lines: [(Text, Text)]) -> WordList {
+  var list = WordList.new()
+  for (base, form) in lines { list.add(Listing { base, form }) }
   list
 }
