@@ -1,7 +1,9 @@
 // These tests run the real main on a simulated machine.
+import random
 import server/scenarios {
   CommandResult, check_concurrent, main_host, read_file, run_command, set_disk_fault, write_file,
 }
+import ./samples { language }
 
 fn with_tool(scene: fn()) { scenarios.run(main, autostart: false, scene) }
 
@@ -75,6 +77,68 @@ test "build reports a label whole, however long it is" with scenarios {
   with_tool(() => {
     write_file("list", "amar\tamó\t{label}\n")
     expect run_command("build list -o out").stdout.ends_with("\n{label}          1  amó\n")
+  })
+}
+
+const labels: List<Text> = ["", "N", "n", "N;PL", "V;IND;PST;3;SG", "V;IND;PST;3;PL", "3ª persona"]
+
+data Line { base: Text, form: Text, label: Text }
+
+fn different(texts: [Text]) -> List<Text> { Set.of(texts).keys().sorted() }
+
+// The report's cells, worked out from the list's lines and the two files alone.
+fn expected_report(lines: [Line], aff: Str, dic: Str, limit: Int) -> List<List<Text>> {
+  forms = different(lines.map(line => line.form))
+  bases = different(lines.map(line => line.base))
+  lost = different(lines.map(line => line.label)).filter(label => label != "")
+  entries = dic.lines()[1..]
+  stems = entries.count(entry => entry.replace("\\/", "").has('/'))
+  field_counts = aff.lines().map(line => line.split(' ').count())
+  var rows: List<List<Text>> = [
+    ["Approved spellings", "{forms.size}"],
+    ["Entries", "{entries.size}"],
+    ["stems with groups", "{stems}"],
+    ["kept whole", "{entries.size - stems}"],
+    ["Entries saved", "{forms.size - entries.size}"],
+    ["Groups", "{field_counts.count(count => count == 4)}"],
+    ["allowed", "{limit}"],
+    ["Rules", "{field_counts.count(count => count == 5)}"],
+    ["Unapproved base words", "{bases.count(base => not forms.has(base))}"],
+    ["Labels lost", "{lost.size}"],
+  ]
+
+  if not lost.is_empty() { rows.extend([[], ["Lost label", "Spellings", "Example"]]) }
+  for label in lost {
+    labeled = different(lines.filter(line => line.label == label).map(line => line.form))
+    rows.push([label, "{labeled.size}", labeled[0]])
+  }
+
+  rows
+}
+
+fn cells(row: Str) -> List<Text> {
+  row.split_text("  ").map(cell => "{cell.trim()}").filter(cell => cell != "")
+}
+
+type SmallLimit = Int where 0 <= it <= 12
+
+test "the report agrees with the list and the files" (seed: u32, limit: SmallLimit) with scenarios {
+  var rng = random.new(seed)
+  var lines: List<Line> = [Line { base: "a", form: "a", label: "" }]  // An empty list is refused.
+  label_count = 1 + rng.below(labels.size)
+  for (base, form) in language(seed) {
+    lines.push(Line { base, form, label: labels[rng.below(label_count)] })
+  }
+
+  with_tool(() => {
+    write_file("list", lines.map(line => "{line.base}\t{line.form}\t{line.label}\n").join(""))
+    built = run_command("build list -o out --max-groups {limit}")
+    expect built.exit_code == 0
+
+    (some(aff), some(dic)) = saved_pair() else panic("a build that succeeds saves both files")
+    expect built.stdout.lines().map(cells) == expected_report(lines, aff, dic, limit)
+    expect run_command("expand out/words.aff out/words.dic").stdout
+      == different(lines.map(line => line.form)).map(form => "{form}\n").join("")
   })
 }
 
