@@ -9,6 +9,9 @@
 - **Which checker?** We write Hunspell's .aff and .dic files, and the user gives the limit on groups.
 - **Should any labels survive?** We say no: the files hold only spellings, so every label is lost,
   and reported. Hunspell can hold labels, but older readers of these files take them for spelling.
+- **Does "save the most entries" ask for the best possible choice?** We say no, since that's NP-hard,
+  and search greedily. Under a tight limit, a bundle takes a group for all of its words, even where
+  a later one would save more on some of their endings. README.md says how much that costs.
 
 ## Rules that must always hold
 1. The output never spells a word that the academy hasn't approved, not even one that differs by an
@@ -35,6 +38,7 @@
 - A list is refused, at its first bad line, for a fourth field, or for a word that's empty, has a
   space at either end or a control character, or that Hunspell would take for a note ("a po:b").
   So is a list with no words, or with a control character inside a label.
-- The whole third field is one label, so "N;PL" isn't split.
+- The whole third field is one label, so "N;PL" isn't split. Spaces around it don't count. The
+  report leaves out invisible direction marks, and shows direction overrides as �.
 - `build` replaces earlier output. If it's stopped just as it does so, the .dic file may be missing,
   and .draft files may be left. Running it again mends both.

@@ -36,19 +36,40 @@ forms, at 50 to a word, take about 30 seconds and 750 MB. At 1,000 to a word, wi
 take nearly three minutes.
 
 ## What's proved, and what isn't
-**Proved,** for every list:
-- The dictionary expands to the approved spellings, byte for byte, with none added and none lost.
-  So no word has a group that would make an unapproved form of it.
+**Proved,** for every list that's accepted:
+- The list is read to its end. The approved spellings are just its lines' forms, byte for byte, and
+  the labels are just its lines' third fields, trimmed. Only blank lines are passed over.
+- The dictionary expands to the approved spellings, with none added and none lost. So no word has a
+  group that would make an unapproved form of it.
 - It never has more groups than the limit.
-- The labels that are gathered for the report are just those that were read.
+- Every label of the list has a row in the table of lost labels, with a spelling that had it, and
+  no other label has one. A build succeeds only if it has printed the report that ends with that
+  table.
+
+These proofs begin with the lines that Stet's library reads from the file. They end with the text
+that's handed over to be saved, and the rows that the library lays out as a table.
 
 **Checked on every run:** before they're saved, the two files are read back, and have to give the
-dictionary that was meant. It's proved that nothing is saved without that check.
+dictionary that was meant. None of the output's names may be the list's. It's proved that nothing is
+saved without those checks, and the checks themselves are only tested.
 
 **Only tested:**
-- Splitting the list into lines and fields, and printing the report and its counts.
+- Which lists are accepted, and splitting the file into lines.
+- The report's counts and layout, which are compared with the list and the two files.
 - That conditions and the files mean to a checker what they mean here. The tests use a separate
   expander and Vim's spelling checker. Hunspell itself hasn't been tried.
-- How many entries are saved, and that irregular forms stay whole.
-- That the list is never overwritten, and that a crash, a failing disk or a second run never leaves
-  a dictionary beside another run's rules.
+- That irregular forms stay whole, and that regular ones are saved when there are groups to spare.
+  The tests use a plain model of which are which (src/model.tests).
+- How many entries are saved under a tight limit (src/savings.tests). On small drawn lists with one
+  to three groups, the search is compared with the best choice, and the tests fail if it saves less
+  than it does today:
+
+  | The lists | Share of the best, in all | On the worst list |
+  |-|-|-|
+  | separate classes of words, each with one ending | 100% | 100% |
+  | overlapping classes, whose words all end alike | 97% to 98% | 57% |
+  | separate classes, each with several endings | 90% to 97% | 46% |
+
+- That the files are saved as they were checked, that the list is never overwritten, even through a
+  link, and that a crash, a failing disk or a second run never leaves a dictionary beside another
+  run's rules.
