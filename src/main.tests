@@ -158,6 +158,15 @@ test "build refuses a bad list or bad options, and writes nothing" with scenario
   })
 }
 
+test "a byte-order mark that's left where two lists were joined isn't part of a word"
+    with scenarios {
+  with_tool(() => {
+    write_file("list", "\u{feff}Rome\n" + "\u{feff}Paris\n")
+    expect run_command("build list -o out")
+      == refusal(1, "list:2: a word begins or ends with a space or a byte-order mark")
+  })
+}
+
 test "build never overwrites the list" with scenarios {
   name = each("words.aff", "words.dic", "words.aff.draft", "words.dic.draft")
   with_tool(() => {
