@@ -13,6 +13,28 @@ test "a doubtful line is refused, and not mended" {
   expect parse_line(each("a\tb\rc", "a\ta po:b")) fails :unwritable
 }
 
+// The claims would let every line be refused, so this checks what's accepted too.
+test "a word may begin or end with any character but a blank or a control" {
+  var misjudged = List<Text>()
+  for number in 0..=0x10ffff {
+    letter = "{Char.of(u32(number)) else continue}"
+    if letter == "\t" { continue }  // It ends a field.
+
+    // Words in scripts such as Malayalam really do end in a joiner or a non-joiner.
+    is_stray =
+      letter.has_controls() or (letter.is_blank() and letter is not "\u{200c}" | "\u{200d}")
+    lines: List<Text> = ["{letter}a", "a{letter}", "a\t{letter}", "{letter}a\tb\tN"]
+    if lines.any(line => is_refused(line) != is_stray) { misjudged.push(number.hex(4)) }
+  }
+
+  expect misjudged == []
+}
+
+fn is_refused(line: Str) -> Bool {
+  _ = parse_line(line) catch _ { return true }
+  false
+}
+
 test "a label can't swallow the next words, or differ from another by what can't be shown" {
   expect parse_line(each("a\tb\tN\rParis\rRome", "a\tb\tN\u{1}")) fails :garbled_label
 }
