@@ -36,8 +36,10 @@
   or a slash, or what's stripped has one of `[ ] . ^ \`. A word that ends in `\` gets no groups.
 - A condition looks at the longest ending that its bundle strips, and at most two letters before it.
 - A list is refused, at its first bad line, for a fourth field, or for a word that's empty, has a
-  space at either end or a control character, or that Hunspell would take for a note ("a po:b").
-  So is a list with no words, or with a control character inside a label.
+  control character, or that Hunspell would take for a note ("a po:b"). So is a list with no words,
+  or with a control character inside a label.
+- It's also refused if a word begins or ends with any kind of space, even a no-break or zero-width
+  one, or with a byte-order mark that isn't the start of the file. Joiners and non-joiners are fine.
 - The whole third field is one label, so "N;PL" isn't split. Spaces around it don't count. The
   report leaves out invisible direction marks, and shows direction overrides as �.
 - `build` replaces earlier output. If it's stopped just as it does so, the .dic file may be missing,

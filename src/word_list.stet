@@ -5,7 +5,7 @@ pub table Problem | message: Str {
   not_utf8        | "the line isn't UTF-8"
   too_many_fields | "expected a base word, a form and a label at most, with tabs between them"
   empty_word      | "a base word or a form is empty"
-  stray_space     | "a word begins or ends with a space"
+  stray_space     | "a word begins or ends with a space or a byte-order mark"
   unwritable      | "a word has a control character, or looks to Hunspell like a note, as in \"a po:b\""
   garbled_label   | "the label has a control character"
 }
@@ -17,9 +17,16 @@ pub spec fn Listing.gives(self, label: Text, spelling: Text) -> Bool {
   label != "" and label == @label and spelling == @form
 }
 
+// These can't be seen at a word's end, where they'd make it another word. The joiners U+200C and
+// U+200D aren't among them, since some scripts end words with those.
+fn is_stray(letter: Char) -> Bool {
+  letter.is_space() or letter is '\u{200b}' | '\u{2060}' | '\u{feff}'
+}
+
 fn check_word(word: Str) {
-  if word.is_empty() { fail Problem.empty_word }
-  if word.starts_with(" ") or word.ends_with(" ") { fail Problem.stray_space }
+  (some(first), some(last)) = (word.chars.first(), word.chars.last()) else fail Problem.empty_word
+  if word.has_controls() { fail Problem.unwritable }  // So a stray CR isn't called a space.
+  if is_stray(first) or is_stray(last) { fail Problem.stray_space }
   if not hunspell.can_list(word) { fail Problem.unwritable }
 }
 
