@@ -239,3 +239,14 @@ test "two builds at once act as if one ran after the other" with scenarios {
     check_concurrent("build nouns -o out", "build verbs -o out")
   })
 }
+
+test "expand never pairs one build's rules with the next one's dictionary" with scenarios {
+  with_tool(() => {
+    write_file("nouns", nouns)
+    write_file("verbs", verbs)
+    expect run_command("build nouns -o out").exit_code == 0
+    check_concurrent("expand out/words.aff out/words.dic", "build verbs -o out", busy: [
+      "was replaced",
+    ])
+  })
+}
