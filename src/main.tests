@@ -3,6 +3,7 @@ import random
 import server/scenarios {
   CommandResult, check_concurrent, main_host, read_file, run_command, set_disk_fault, write_file,
 }
+import sim
 import ./samples { language }
 
 fn with_tool(scene: fn()) { scenarios.run(main, autostart: false, scene) }
@@ -248,5 +249,36 @@ test "expand never pairs one build's rules with the next one's dictionary" with 
     check_concurrent("expand out/words.aff out/words.dic", "build verbs -o out", busy: [
       "was replaced",
     ])
+  })
+}
+
+// Returns what expand prints for this list, once it's built.
+fn build_list(lines: Str) -> Text {
+  write_file("list", lines)
+  expect run_command("build list -o out").exit_code == 0
+  different(lines.lines().map(line => "{line.cut('\t').1 else line}\n")).join("")
+}
+
+test "whatever is built while expand is paused, it prints one whole list or nothing"
+    with scenarios {
+  lists: List<Text> = [nouns, verbs, nouns + verbs, "ox\n"]
+  with_tool(() => {
+    var expansions: List<Text> = [build_list(lists[each(0..4)])]
+    (next, build_count, operation) = (each(0..4), each(1, 2), each(1..=12))
+    (expanded, meanwhile) = sim.pause_at_file_operation(
+      operation,
+      1m,
+      () => run_command("expand out/words.aff out/words.dic"),
+      _ => List.filled_by(build_count, build => build_list(lists[(next + build) % 4])),
+    )
+
+    if operation == 12 { expect meanwhile is none }  // So no operation was left out.
+
+    expansions.append(meanwhile else [])
+    if expanded.exit_code == 0 or meanwhile is none {
+      expect expansions.has(expanded.stdout)
+    } else {
+      expect expanded == refusal(2, "out/words.dic: it was replaced while it was being read")
+    }
   })
 }
