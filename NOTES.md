@@ -44,3 +44,5 @@
   report leaves out invisible direction marks, and shows direction overrides as �.
 - `build` replaces earlier output. If it's stopped just as it does so, the .dic file may be missing,
   and .draft files may be left. Running it again mends both.
+- If a build replaces the files while `expand` is reading them, `expand` prints nothing and exits
+  with 2.

@@ -151,15 +151,20 @@ fn not_printed(error: io.Error) -> Failure {
   Failure { trouble: :write_failed, message: "the output is incomplete: {error.unquoted()}" }
 }
 
-fn read_text(file: cli.File) -> Text {
-  io.read_text(file.path()) catch e {
+fn read_files(aff: cli.File, dic: cli.File) -> hunspell.Files {
+  loaded = saving.load(aff.path(), dic.path()) catch e {
     trouble: Trouble = if e.reason is :not_utf8 { :bad_input } else { :cannot_start }
     fail Failure { trouble, message: e.unquoted() }
+  }
+
+  loaded else fail Failure {
+    trouble: :cannot_start,
+    message: "{dic.text()}: it was replaced while it was being read",
   }
 }
 
 fn expand(aff: cli.File, dic: cli.File) {
-  files = hunspell.Files { aff: read_text(aff), dic: read_text(dic) }
+  files = read_files(aff, dic)
   dictionary = hunspell_reader.read(files) catch e {
     fail bad_line(if e.file is :aff { aff } else { dic }, e.line_number, e.problem.message)
   }

@@ -1,5 +1,5 @@
-// Saves the two files. One run's rules beside another's dictionary would spell nonsense, so the
-// folder always holds the old pair, the new pair, or no dictionary at all.
+// Saves and loads the two files. One run's rules beside another's dictionary would spell nonsense,
+// so the folder always holds the old pair, the new pair, or no dictionary at all.
 import io
 import ./hunspell { Files }
 
@@ -39,4 +39,17 @@ pub fn Destination.save(self, files: Files) {
   io.remove(@dic)
   io.rename(@aff_draft, @aff)
   io.rename(@dic_draft, @dic)
+}
+
+// Returns none if a build replaced the files meanwhile. It removes the dictionary before it touches
+// the rules, so they belong together if the dictionary is still there once they've been read.
+pub fn load(aff: Path, dic: Path) -> Files? {
+  opened = io.open(dic)
+  files = Files {
+    aff: io.read_text(aff),
+    dic: opened.read_all().into_text() else fail opened.error(:not_utf8),
+  }
+
+  in_place = try io.stat(dic)
+  if in_place.is_same_file(opened.stat()) { files } else { none }
 }

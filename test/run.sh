@@ -25,6 +25,9 @@ printf 'cat\ncats\n' > expected
 expect_exit 0 "$PROGRAM" expand words.aff words.dic
 diff expected out
 
+cat words.dic | expect_exit 0 "$PROGRAM" expand words.aff /dev/stdin
+diff expected out
+
 expect_exit 2 "$PROGRAM" expand missing.aff words.dic
 expect_text err 'no such file or folder'
 
