@@ -17,6 +17,13 @@ test "regular forms become rules, and irregular ones stay whole" {
   }
 }
 
+const verbs = "amar amo amado amada; cantar canto cantado cantada"
+const participles = "amado amada; cantado cantada"
+
+test "a participle needs no entry of its own, even if it's also listed as a base word" {
+  expect files_for("{verbs}; {participles}", 9).dic == "2\namar/1\ncantar/1\n"
+}
+
 test "the limit keeps the groups that save the most" {
   // These all end alike, so no group can be shared.
   paradigms = "ban bans; can cans; pan pans; man maned maning; wan waned waning"
