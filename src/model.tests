@@ -54,6 +54,16 @@ pub fn paradigms(lines: [(Text, Text)]) -> List<Paradigm> {
   found
 }
 
+// Every spelling that these words could give, if they were the entries and had any groups.
+pub fn reach(paradigms: [Paradigm], words: [Text]) -> Set<Text> {
+  var spellings = Set.of(words)
+  for paradigm in paradigms {
+    if words.has(paradigm.stem) { spellings.extend(paradigm.forms.values()) }
+  }
+
+  spellings
+}
+
 pub fn is_stem(paradigms: [Paradigm], word: Str) -> Bool {
   paradigms.any(paradigm => paradigm.stem == word)
 }

@@ -2,7 +2,7 @@ import random
 import ./hunspell { Files }
 import ./hunspell_reader
 import ./model
-import ./samples { language, list_from, list_of }
+import ./samples { language, language_with_participles, list_from, list_of }
 
 fn files_for(paradigms: Str, max_groups: Size) -> Files {
   hunspell.write(remodel(list_of(paradigms), max_groups))
@@ -144,6 +144,18 @@ test "with groups to spare, every regular form is saved unless it's a stem" (see
   for entry in remodel(list_from(lines), hunspell.max_groups).entries {
     expect not model.is_regular(paradigms, entry.word) or model.is_stem(paradigms, entry.word)
   }
+}
+
+test "with groups to spare, there's no entry that the others could do without" (seed: u32) {
+  lines = language_with_participles(seed)
+  paradigms = model.paradigms(lines)
+  words = remodel(list_from(lines), hunspell.max_groups).entries.map(entry => entry.word)
+  needless = words.filter(word => {
+    spellings = model.reach(paradigms, words.filter(other => other != word))
+    lines.all(((_, form)) => spellings.has(form))
+  })
+
+  expect needless == []
 }
 
 test "with groups to spare, only stems and irregular forms have entries" (seed: u32) {

@@ -43,6 +43,20 @@ pub fn language(seed: u32) -> List<(Text, Text)> {
   lines
 }
 
+// A language in which some forms are also listed as base words, with some of their word's forms.
+pub fn language_with_participles(seed: u32) -> List<(Text, Text)> {
+  var rng = random.new(seed), lines = language(seed)
+  for (base, participle) in language(seed) {
+    if not rng.chance(0.2) { continue }
+
+    for (other, form) in language(seed) {
+      if other == base and rng.chance(0.7) { lines.push((participle, form)) }
+    }
+  }
+
+  lines
+}
+
 pub fn list_from(lines: [(Text, Text)]) -> WordList {
   var list = WordList.new()
   for (base, form) in lines { list.add(Listing { base, form }) }
