@@ -31,6 +31,8 @@
 - The order of the list's lines, repeated lines and blank lines make no difference.
 - If a base word isn't approved, the form that begins most like it is the stem, and of several the
   shortest. The report counts such words.
+- A base word has no entry if other stems give it and all of its forms, as a verb may a participle.
+  Under a tight limit, the search is tried with and without such words, and the better plan is kept.
 - A rule never strips a whole word, and there are no prefix rules, so "went" and "gemacht" stay whole.
 - A form also stays whole if no rule could spell its change: the ending is just "0" or has a space
   or a slash, or what's stripped has one of `[ ] . ^ \`. A word that ends in `\` gets no groups.

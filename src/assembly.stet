@@ -2,8 +2,8 @@
 // so the search that makes the plan needs no proof: a bad plan only saves fewer entries.
 import ./affixes { Dictionary, Entry, Group }
 
-// The groups, best first, and the words that ask for them.
-pub data Plan { groups: List<Group> = [], requests: List<Entry> = [] }
+// The groups, best first, the words that ask for them, and the entries that this should save.
+pub data Plan { groups: List<Group> = [], requests: List<Entry> = [], saving: Int = 0 }
 
 spec fn is_safe(entry: Entry, groups: [Group], approved: Set<Text>) -> Bool {
   every spelling: Text {

@@ -13,6 +13,10 @@ pub data Bundle { changes: List<Change>, users: List<User> }
 
 pub fn total_saving(users: [User]) -> Int { users.sum(user => user.saving) }
 
+pub fn possible_saving(bundles: [Bundle]) -> Int {
+  bundles.sum(bundle => total_saving(bundle.users))
+}
+
 data Block { changes: List<ChangeId>, stems: List<StemId>, saving: Int }
 
 // Of the stems in a growing block, how many have some change, and on how many it would save.

@@ -88,3 +88,26 @@ pub fn derive(list: WordList) -> Derivation {
   stems.retain(stem => not stem.inflections.is_empty())
   Derivation { changes: stem_counts.keys(), stems, spelling_count: list.approved.size }
 }
+
+fn Stem.spellings(self) -> List<SpellingId> { @inflections.map(each => each.form) + [@spelling] }
+
+// Leaves out each stem that the others can spell along with all of its forms, as a verb can a
+// participle that's also listed as a base word. Those with the fewest forms go first.
+pub fn Derivation.without_needless_stems(self) -> Derivation {
+  var sources = List.filled(@spelling_count, 0)  // How many stems give each spelling.
+  for stem in @stems {
+    for spelling in stem.spellings() { sources[spelling] += 1 }
+  }
+
+  var needless = Set<SpellingId>()
+  for id in List.filled_by(@stems.size, id => id).sorted_by(id => @stems[id].inflections.size) {
+    spellings = @stems[id].spellings()
+    if spellings.all(spelling => sources[spelling] > 1) {
+      needless.add(@stems[id].spelling)
+      for spelling in spellings { sources[spelling] -= 1 }
+    }
+  }
+
+  stems = @stems.filter(stem => not needless.has(stem.spelling))
+  Derivation { changes: @changes, stems, spelling_count: @spelling_count }
+}

@@ -22,11 +22,16 @@ fn saving_in(group: SharedGroup, clusters: [Cluster]) -> Int {
   clusters.sum(cluster => if group.has_room_for(cluster.tail) { cluster.saving } else { 0 })
 }
 
-type Planner { groups: List<SharedGroup> = [], groups_by_word: Map<Text, List<Size>> = Map() }
+type Planner {
+  groups: List<SharedGroup> = [],
+  groups_by_word: Map<Text, List<Size>> = Map(),
+  saving: Int = 0,
+}
 
 fn Planner.place(edit self, at: Size, changes: [Change], clusters: [Cluster]) {
   @groups[at].add(changes, clusters.map(cluster => cluster.tail))
   for cluster in clusters {
+    @saving += cluster.saving
     for user in cluster.users { @groups_by_word.get_or_insert(user.word, []).push(at) }
   }
 }
@@ -67,5 +72,6 @@ pub fn plan(bundles: [Bundle], max_groups: Size) -> Plan {
   Plan {
     groups: planner.groups.map(group => group.finish()),
     requests: planner.groups_by_word.map((word, groups) => Entry { word, groups: groups.sorted() }),
+    saving: planner.saving,
   }
 }

@@ -24,6 +24,15 @@ test "a participle needs no entry of its own, even if it's also listed as a base
   expect files_for("{verbs}; {participles}", 9).dic == "2\namar/1\ncantar/1\n"
 }
 
+test "such a word is still a stem if the limit leaves no group for its verb" {
+  // These all end alike, so no group can be shared.
+  derived = "moo mooloo mooloos; boo booloo booloos; mooloo mooloos; booloo booloos"
+  paradigms = "{derived}; coo coos; goo goos; loo loos; woo woos; zoo zoos"
+  expect files_for(paradigms, 2).dic == "7\nboo/2\ncoo/1\ngoo/1\nloo/1\nmoo/2\nwoo/1\nzoo/1\n"
+  expect files_for(paradigms, 1).dic
+    == "9\nboo\nbooloo/1\ncoo/1\ngoo/1\nloo/1\nmoo\nmooloo/1\nwoo/1\nzoo/1\n"
+}
+
 test "the limit keeps the groups that save the most" {
   // These all end alike, so no group can be shared.
   paradigms = "ban bans; can cans; pan pans; man maned maning; wan waned waning"
@@ -175,18 +184,20 @@ test "the search asks only for what it may have, and saves what it counted" (
   seed: u32,
   limit: SmallLimit,
 ) {
-  list = list_from(language(seed))
+  list = list_from(each(language(seed), language_with_participles(seed)))
   gathered = bundles.gather(changes.derive(list))
+  plan = search(list, limit)
   dictionary = remodel(list, limit)
 
-  for request in grouping.plan(gathered, limit).requests { expect dictionary.entries.has(request) }
+  for request in plan.requests { expect dictionary.entries.has(request) }
+  expect list.approved.size - dictionary.entries.size >= plan.saving
 
   counted = gathered.first_items(limit).sum(bundle => bundles.total_saving(bundle.users))
   expect list.approved.size - dictionary.entries.size >= counted
 }
 
 test "the order of the lines makes no difference" (seed: u32, limit: SmallLimit) {
-  var lines = language(seed), rng = random.new(seed)
+  var lines = each(language(seed), language_with_participles(seed)), rng = random.new(seed)
   expected = remodel(list_from(lines), limit)
   rng.shuffle(edit lines)
   expect remodel(list_from(lines), limit) == expected
