@@ -1,0 +1,29 @@
+#!/bin/sh
+# Builds lists of unusual shapes. Each takes a few seconds, and would take minutes if the time grew
+# with the square of its size.
+set -e
+export LC_ALL=C
+
+# Takes the number of classes, the words in each, the forms of each word, the share of those that's
+# missing, and the limit on groups. All the words end alike, so no group can be shared.
+try_shape() {
+  awk -v classes="$1" -v words="$2" -v forms="$3" -v missing="$4" 'BEGIN {
+    srand(1)
+    for (class = 0; class < classes; class++) {
+      for (word = 0; word < words; word++) {
+        stem = class "-" word "oo"
+        print stem "\t" stem
+        for (form = 0; form < forms; form++) {
+          if (rand() >= missing) print stem "\t" stem "x" class "-" form
+        }
+      }
+    }
+  }' > list
+
+  timeout 30 "$PROGRAM" build list --out out --max-groups "$5" > report ||
+    { echo "the shape $* failed, or took over 30 seconds"; exit 1; }
+  cut -f2 list | sort -u > approved
+  "$PROGRAM" expand out/words.aff out/words.dic | cmp - approved
+}
+
+try_shape 1 20 16000 0.02 65000
