@@ -26,4 +26,7 @@ try_shape() {
   "$PROGRAM" expand out/words.aff out/words.dic | cmp - approved
 }
 
-try_shape 1 20 16000 0.02 65000
+try_shape 1 20 16000 0.02 65000  # Many forms to a word, with gaps.
+try_shape 1 2 300000 0 65000     # Even more, with none.
+try_shape 1 300000 1 0 1         # Many words to a class.
+try_shape 130000 2 1 0 65000     # More classes than groups.
