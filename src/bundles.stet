@@ -62,11 +62,11 @@ fn Search.tally(edit self, stem: StemId, step: Int) {
 // dropping the stems that lack it. Returns the best block on that path, if there's anything to
 // save.
 fn Search.grow(edit self, seed: ChangeId) -> Block? {
-  starters = @stems_by_change[seed].filter(stem => @saves(stem, seed))
-  if starters.is_empty() { return none }
+  var members = @stems_by_change[seed].filter(stem => @saves(stem, seed))
+  if members.is_empty() { return none }
 
-  var members = starters.map(stem => (stem, 0)), options = List<ChangeId>()
-  for (stem, _) in members {
+  var options = List<ChangeId>()
+  for stem in members {
     for each in @derivation.stems[stem].inflections {
       if @tallies[each.change].stems == 0 { options.push(each.change) }
     }
@@ -74,23 +74,25 @@ fn Search.grow(edit self, seed: ChangeId) -> Block? {
     @tally(stem, 1)
   }
 
-  var path = List<ChangeId>(), best_size = 0, best_saving = 0, next = seed
+  var path = List<ChangeId>(), best_size = 0, best_saving = 0
   loop {
-    path.push(next)
-    members = @narrow(members, next)
-    saving = members.sum(((_, saved)) => saved)
-    if saving > best_saving { (best_size, best_saving) = (path.size, saving) }
+    // The changes that every member has cost nothing, so they're all added in one step.
+    options.retain(change => @tallies[change].saving > 0)
+    path.extend(options.filter(change => @tallies[change].stems == members.size))
+    options.retain(change => @tallies[change].stems < members.size)
 
-    options.retain(change => change != next and @tallies[change].saving > 0)
+    saving = path.sum(change => @tallies[change].saving)
+    if saving > best_saving { (best_size, best_saving) = (path.size, saving) }
     if saving + options.sum(change => @tallies[change].saving) <= best_saving { break }
 
     // This estimates the next block's saving, as if the stems that it drops were average ones.
     next = options.max_by(
       change => saving * @tallies[change].stems / members.size + @tallies[change].saving
     ) else panic("there's more to save, so there's an option")
+    members = @narrow(members, next)
   }
 
-  for (stem, _) in members { @tally(stem, -1) }
+  for stem in members { @tally(stem, -1) }
 
   // Other stems may have all of these changes too, and something to save by the later ones.
   path.truncate(best_size)
@@ -100,18 +102,11 @@ fn Search.grow(edit self, seed: ChangeId) -> Block? {
   Block { changes: path, stems, saving: best_saving }
 }
 
-// Returns the members that have `change`, each with what it has saved so far.
-fn Search.narrow(
-  edit self,
-  take members: List<(StemId, Int)>,
-  change: ChangeId,
-) -> List<(StemId, Int)> {
-  var kept = List<(StemId, Int)>()
-  for (stem, saved) in members {
-    match @derivation.stems[stem].form_by(change) {
-      some(form) => kept.push((stem, saved + Int(@can_save[form])))
-      none => @tally(stem, -1)
-    }
+// Returns the members that have `change`, and takes the others out of the tallies.
+fn Search.narrow(edit self, members: [StemId], change: ChangeId) -> List<StemId> {
+  var kept = List<StemId>()
+  for stem in members {
+    if @derivation.stems[stem].form_by(change) is none { @tally(stem, -1) } else { kept.push(stem) }
   }
 
   kept

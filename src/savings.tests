@@ -95,8 +95,8 @@ fn expect_no_worse(now: Score, record: Score) {
 test "where groups can't be shared, the choice is close to the best of all choices" {
   (limit, record) = each(
     (1, Score { saved: 15041, rival: 15328, worst_percent: 57 }),
-    (2, Score { saved: 22878, rival: 23522, worst_percent: 75 }),
-    (3, Score { saved: 27246, rival: 28064, worst_percent: 78 }),
+    (2, Score { saved: 22881, rival: 23522, worst_percent: 75 }),
+    (3, Score { saved: 27249, rival: 28064, worst_percent: 78 }),
   )
 
   now = score(seed => {
