@@ -26,6 +26,25 @@ type Planner {
   groups: List<SharedGroup> = [],
   groups_by_word: Map<Text, List<Size>> = Map(),
   saving: Int = 0,
+  full_before: Map<Text, Size> = Map(),  // For a tail, no earlier group than this has room.
+}
+
+// Returns the first group with room for this tail, or the number of groups if there's none. A group
+// never regains room, so the search goes on from where it last stopped.
+fn Planner.first_with_room(edit self, tail: Str) -> Size {
+  edit at = @full_before.get_or_insert(tail, 0)
+  while at < @groups.size and not @groups[at].has_room_for(tail) { at += 1 }
+  at
+}
+
+fn Planner.first_with_room_for_all(edit self, clusters: [Cluster]) -> Size? {
+  var start = 0
+  for cluster in clusters { start = max(start, @first_with_room(cluster.tail)) }
+  for at in start..@groups.size {
+    if clusters.all(cluster => @groups[at].has_room_for(cluster.tail)) { return at }
+  }
+
+  none
 }
 
 fn Planner.place(edit self, at: Size, changes: [Change], clusters: [Cluster]) {
@@ -38,11 +57,10 @@ fn Planner.place(edit self, at: Size, changes: [Change], clusters: [Cluster]) {
 
 // Places as much of a bundle as possible, a part at a time, in groups that are already in use.
 fn Planner.scatter(edit self, changes: [Change], take clusters: List<Cluster>) {
+  clusters.retain(cluster => @first_with_room(cluster.tail) < @groups.size)
   while not clusters.is_empty() {
-    savings = @groups.map(group => saving_in(group, clusters))
-    best = savings.find_max_by(saving => saving) else return
-    if savings[best] == 0 { return }
-
+    best = @groups.find_max_by(group => saving_in(group, clusters))
+      else panic("some group has room for each of these")
     fitting = clusters.filter(cluster => @groups[best].has_room_for(cluster.tail))
     clusters.retain(cluster => not @groups[best].has_room_for(cluster.tail))
     @place(best, changes, fitting)
@@ -56,10 +74,7 @@ pub fn plan(bundles: [Bundle], max_groups: Size) -> Plan {
   for done, bundle in bundles {
     clusters = clusters_of(bundle)
     unused = max_groups - planner.groups.size
-    if unused < bundles.size - done
-        and planner.groups.find_where(
-          group => clusters.all(cluster => group.has_room_for(cluster.tail))
-        ) is some(at) {
+    if unused < bundles.size - done and planner.first_with_room_for_all(clusters) is some(at) {
       planner.place(at, bundle.changes, clusters)
     } else if unused > 0 {
       planner.groups.push(SharedGroup.new())
