@@ -57,6 +57,12 @@ test "a word that no condition can tell from the others stays whole, and the res
     == "8\nbox/1\nbus/1\ncat/1\ndog/1\npen/1\nphoto/1\npotato\npotatoes\n"
 }
 
+test "the best bundle gives up an ending on which another saves more" {
+  nouns = "bat bats; cat cats; ban bans; can cans; bet bets; jet jets"
+  expect files_for("{nouns}; eat eater eating; heat heater heating", 1).dic
+    == "10\nban/1\nbat\nbats\nbet/1\ncan/1\ncat\ncats\neat/1\nheat/1\njet/1\n"
+}
+
 // A plain expander, written from Hunspell's manual. It calls nothing of the program's.
 fn model_rule(fields: [Str], word: Str) -> Text? {
   (strip, add) =
