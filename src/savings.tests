@@ -164,27 +164,10 @@ fn best_of_batches(batches: [Batch], limit: Size) -> Int {
 
 type TightLimit = Int where 0 <= it <= 4
 
-test "where each class has one ending, the choice is the best there is" (
+test "where classes have no change in common, the choice is the best there is" (
   seed: u32,
   limit: TightLimit,
 ) {
-  (lines, batches) = separate_classes(seed, 1)
+  (lines, batches) = separate_classes(seed, each(1, 4))
   expect saved(lines, limit) == best_of_batches(batches, limit)
-}
-
-test "where classes have several endings, the choice is close to the best there is" {
-  (limit, record) = each(
-    (1, Score { saved: 66819, rival: 74003, worst_percent: 46 }),
-    (2, Score { saved: 97862, rival: 103491, worst_percent: 57 }),
-    (3, Score { saved: 113676, rival: 116730, worst_percent: 78 }),
-  )
-
-  now = score(seed => {
-    (lines, batches) = separate_classes(seed, 4)
-    (ours, best) = (saved(lines, limit), best_of_batches(batches, limit))
-    expect ours <= best
-    (ours, best)
-  })
-
-  expect_no_worse(now, record)
 }
