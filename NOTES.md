@@ -10,8 +10,12 @@
 - **Should any labels survive?** We say no: the files hold only spellings, so every label is lost,
   and reported. Hunspell can hold labels, but older readers of these files take them for spelling.
 - **Does "save the most entries" ask for the best possible choice?** We say no, since that's NP-hard,
-  and search greedily. Under a tight limit, a bundle takes a group for all of its words, even where
-  a later one would save more on some of their endings. README.md says how much that costs.
+  and search greedily. Where classes of words have some changes in common, a tight limit can still
+  cost more entries than it has to. README.md says how many.
+- **Do rules cost anything?** We say no, since the spec only counts entries. So under a tight limit,
+  classes are split among the groups by their words' endings whenever that saves an entry. On one
+  list of a million forms, with 52 groups, that took the entries from 36,000 to 29,000, but the rules
+  from 180,000 to 560,000. The alternative is to split only if the two files get shorter in all.
 
 ## Rules that must always hold
 1. The output never spells a word that the academy hasn't approved, not even one that differs by an

@@ -66,9 +66,8 @@ saved without those checks, and the checks themselves are only tested.
 
   | The lists | Share of the best, in all | On the worst list |
   |-|-|-|
-  | separate classes of words, each with one ending | 100% | 100% |
+  | separate classes of words, each with one ending or several | 100% | 100% |
   | overlapping classes, whose words all end alike | 97% to 98% | 57% |
-  | separate classes, each with several endings | 90% to 97% | 46% |
 
 - That the files are saved as they were checked, that the list is never overwritten, even through a
   link, and that a crash, a failing disk or a second run never leaves a dictionary beside another

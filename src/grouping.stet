@@ -1,7 +1,7 @@
 // Fits the bundles into the checker's limited number of groups.
 import ./affixes { Entry }
 import ./assembly { Plan }
-import ./bundles { Bundle, User, total_saving }
+import ./bundles { Bundle, User, possible_saving, total_saving }
 import ./changes { Change }
 import ./sharing { SharedGroup }
 
@@ -69,7 +69,7 @@ fn Planner.scatter(edit self, changes: [Change], take clusters: List<Cluster>) {
 
 // The bundles come with the best first. Each opens one group at most, so the best `max_groups` of
 // them are always placed whole. Groups are shared only while there are too few to go around.
-pub fn plan(bundles: [Bundle], max_groups: Size) -> Plan {
+fn place_by_bundle(bundles: [Bundle], max_groups: Size) -> Planner {
   var planner = Planner {}
   for done, bundle in bundles {
     clusters = clusters_of(bundle)
@@ -82,6 +82,44 @@ pub fn plan(bundles: [Bundle], max_groups: Size) -> Plan {
     } else {
       planner.scatter(bundle.changes, clusters)
     }
+  }
+
+  planner
+}
+
+// Gives each cluster the first group with room, and the best go first, whatever their bundles.
+fn place_by_cluster(bundles: [Bundle], max_groups: Size) -> Planner {
+  var waiting = List<(Size, Cluster)>()
+  for id, bundle in bundles {
+    for cluster in clusters_of(bundle) { waiting.push((id, cluster)) }
+  }
+
+  waiting.sort_by(((_, cluster)) => -cluster.saving)
+
+  // A bundle's clusters have to enter a group together to share their rules, so the room is first
+  // booked in a draft.
+  var draft = Planner {}, booked = Map<(Size, Size), List<Cluster>>()
+  for (id, cluster) in take waiting {
+    at = draft.first_with_room(cluster.tail)
+    if at == max_groups { continue }
+
+    if at == draft.groups.size { draft.groups.push(SharedGroup.new()) }
+    draft.groups[at].add([], [cluster.tail])
+    booked.get_or_insert((at, id), []).push(cluster)
+  }
+
+  var planner = Planner { groups: draft.groups.map(_ => SharedGroup.new()) }
+  for (at, id), clusters in booked { planner.place(at, bundles[id].changes, clusters) }
+
+  planner
+}
+
+// Splitting the bundles takes more rules, so it's only done if that saves more entries.
+pub fn plan(bundles: [Bundle], max_groups: Size) -> Plan {
+  var planner = place_by_bundle(bundles, max_groups)
+  if planner.saving < possible_saving(bundles) {
+    rival = place_by_cluster(bundles, max_groups)
+    if rival.saving > planner.saving { planner = rival }
   }
 
   Plan {

@@ -111,9 +111,9 @@ test "where groups can't be shared, the choice is close to the best of all choic
 
 test "where words collide, sharing saves more in all than the best choice without it" {
   (limit, record) = each(
-    (1, Score { saved: 12017, rival: 7642, worst_percent: 100 }),
-    (2, Score { saved: 14015, rival: 11184, worst_percent: 87 }),
-    (3, Score { saved: 14373, rival: 12901, worst_percent: 88 }),
+    (1, Score { saved: 12149, rival: 7642, worst_percent: 100 }),
+    (2, Score { saved: 14050, rival: 11184, worst_percent: 87 }),
+    (3, Score { saved: 14376, rival: 12901, worst_percent: 88 }),
   )
 
   now = score(seed => {
