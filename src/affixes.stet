@@ -36,7 +36,21 @@ pub fn Rule.apply(self, word: Str) -> Text? {
   root + @add
 }
 
-pub data Group { rules: List<Rule> }
+// A group may have many thousands of rules, so their positions are listed by the ending that each
+// one's condition asks for.
+pub type Group { pub readonly rules: List<Rule>, by_ending: Map<Text, List<Size>> }
+  claim every at, rule in @rules {
+    @by_ending.get(rule.condition.ending) is some(listed) and listed.has(at)
+  }
+
+pub fn Group.new(take rules: List<Rule>) -> Group {
+  claim result.rules == old rules
+
+  var by_ending = Map<Text, List<Size>>()
+  for at, rule in rules { by_ending.get_or_insert(rule.condition.ending, []).push(at) }
+
+  Group { rules, by_ending }
+}
 
 // A word of the dictionary, with the positions of its groups. It's whole if it has none.
 pub data Entry { word: Text, groups: List<Size> = [] }
@@ -59,7 +73,21 @@ pub spec fn Dictionary.spells(self, spelling: Text) -> Bool {
 pub fn Group.forms(self, word: Str) -> List<Text> {
   claim every form: Text { result.has(form) == @makes(word, form) }
 
-  @rules.filter_map(rule => rule.apply(word))
+  var forms = List<Text>()
+  for start in 0..word.size + 1 {
+    invariant every form in forms { @makes(word, form) }
+    invariant every rule in @rules {
+      if rule.apply(word) is some(form) and word.size - rule.condition.ending.size < start {
+        forms.has(form)
+      }
+    }
+
+    if word.is_boundary(start) and @by_ending.get(word[start..]) is some(listed) {
+      forms.append(listed.filter_map(at => @rules[at].apply(word)))
+    }
+  }
+
+  forms
 }
 
 pub fn Entry.spellings(self, groups: [Group]) -> List<Text> {

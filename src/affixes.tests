@@ -25,7 +25,7 @@ test "a condition looks at the letter before its ending" {
 
 test "a dictionary spells its words, and what their own groups make of them" {
   dictionary = Dictionary {
-    groups: [Group { rules: [y_to_ies()] }, Group { rules: [Rule { strip: "", add: "ing" }] }],
+    groups: [Group([y_to_ies()]), Group([Rule { strip: "", add: "ing" }])],
     entries: [
       Entry { word: "try", groups: [0, 1] },
       Entry { word: "say", groups: [0] },

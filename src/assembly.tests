@@ -1,6 +1,6 @@
 import ./affixes { Rule }
 
-fn adding(endings: [Text]) -> Group { Group { rules: endings.map(add => Rule { strip: "", add }) } }
+fn adding(endings: [Text]) -> Group { Group(endings.map(add => Rule { strip: "", add })) }
 
 fn approved_words() -> Set<Text> {
   Set.of<Text>(["walk", "walks", "walked", "go", "goes", "run", "runs", "ran"])

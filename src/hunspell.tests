@@ -3,18 +3,14 @@ import ./affixes { Group }
 fn sample() -> Dictionary {
   Dictionary {
     groups: [
-      Group {
-        rules: [
-          Rule { strip: "", add: "s", condition: Condition { letters: "kñ" } },
-          Rule { strip: "y", add: "ies", condition: Condition { letters: "rt", ending: "y" } },
-        ],
-      },
-      Group {
-        rules: [
-          Rule { strip: "", add: "ing" },
-          Rule { strip: "r", add: "", condition: Condition { ending: "ar" } },
-        ],
-      },
+      Group([
+        Rule { strip: "", add: "s", condition: Condition { letters: "kñ" } },
+        Rule { strip: "y", add: "ies", condition: Condition { letters: "rt", ending: "y" } },
+      ]),
+      Group([
+        Rule { strip: "", add: "ing" },
+        Rule { strip: "r", add: "", condition: Condition { ending: "ar" } },
+      ]),
     ],
     entries: [Entry { word: "km/h" }, Entry { word: "try", groups: [0, 1] }],
   }

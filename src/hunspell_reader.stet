@@ -71,7 +71,7 @@ fn read_groups(aff: Str) -> List<Group> {
         rules.push(read_rule(lines[at], flag) else fail in_aff(at, :bad_rule))
       }
 
-      groups.push(Group { rules })
+      groups.push(Group(rules))
     }
 
     at += 1

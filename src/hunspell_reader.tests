@@ -13,7 +13,7 @@ test "reads rules, conditions and escaped slashes" {
   ]
 
   expect read(Files { aff, dic }) == Dictionary {
-    groups: [Group { rules }],
+    groups: [Group(rules)],
     entries: [Entry { word: "km/h" }, Entry { word: "try", groups: [0] }],
   }
 }
@@ -61,7 +61,7 @@ test "any word that can be listed reads back the same" (pieces: List<Awkward>, w
   if not hunspell.can_list(word) { return }
 
   groups: List<Size> = if wants_group and hunspell.can_carry_groups(word) { [0] } else { [] }
-  dictionary = Dictionary { groups: [Group { rules: [] }], entries: [Entry { word, groups }] }
+  dictionary = Dictionary { groups: [Group([])], entries: [Entry { word, groups }] }
   expect read(hunspell.write(dictionary)) == dictionary
 }
 

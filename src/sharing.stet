@@ -112,5 +112,5 @@ pub fn SharedGroup.finish(self) -> Group {
     }
   }
 
-  Group { rules }
+  Group(rules)
 }
