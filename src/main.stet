@@ -124,10 +124,11 @@ fn build(file: cli.File, options: BuildOptions) {
     last Destination.would_overwrite(place, file.path()) returned false
   }
 
-  // A build succeeds only if it has printed the whole report on that list.
+  // A build succeeds only if it has saved the files, and printed the whole report on them.
   claim if succeeds {
     last read_list(file) returned list
-      and last remodel returned dictionary
+      and last Destination.save(_, files) returned _
+      and last write_checked(dictionary) returned files
       and io.printed() == report(list, dictionary, options.max_groups).bytes
   }
 
