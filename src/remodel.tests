@@ -112,7 +112,7 @@ fn model_expand(files: Files) -> Set<Text> {
 type SmallLimit = Int where 0 <= it <= 12
 
 test "the files expand to exactly the listed forms" (seed: u32, limit: SmallLimit) {
-  lines = language(seed)
+  lines = each(language(seed), language_with_participles(seed))
   dictionary = remodel(list_from(lines), limit)
   files = hunspell.write(dictionary)
 
