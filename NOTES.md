@@ -3,10 +3,19 @@
 ## Open questions
 - **What does the academy's list look like?** The spec doesn't say. We take lines of base word, form
   and label, with tabs between them, as UniMorph has them. Base words aren't guessed, so a plain
-  list of words gives a dictionary with no rules.
+  list of words gives a dictionary with no rules. There are no headings or comments, so a first line
+  of "lemma", "form" and "label" approves the word "form".
 - **Is a base word approved just by being one?** We say no, since it may be a bare root. Only the
   forms are approved.
 - **Which checker?** We write Hunspell's .aff and .dic files, and the user gives the limit on groups.
+  Other readers of those files can differ. Vim drops a word that begins with `#`, misreads some with
+  a slash or a backslash, and takes `*` or `~` in a condition for a pattern, which can admit
+  unapproved forms. If Vim has to be served, such words could be refused or kept whole.
+- **Should the checker itself be strict about capitals?** We take "exactly" to be about the
+  expansion, so Hunspell still accepts "Cat" for "cat", and two approved words joined by a hyphen.
+  Its KEEPCASE and BREAK settings could stop that, but it would then flag a sentence's first word.
+- **How long may a word be?** We set no limit, though a checker has one. Two words that strip the
+  same 100,000 letters take 5 GB to build. The alternative is to refuse what the checker can't check.
 - **Should any labels survive?** We say no: the files hold only spellings, so every label is lost,
   and reported. Hunspell can hold labels, but older readers of these files take them for spelling.
 - **Does "save the most entries" ask for the best possible choice?** We say no, since that's NP-hard,
@@ -29,8 +38,6 @@
    another run's dictionary.
 
 ## Other rules
-- "Exactly" is about the expansion. A checker still has its own leniency: Hunspell accepts "Cat" for
-  "cat", and two approved words joined by a hyphen.
 - Spellings aren't normalized, so an é that's one character differs from one that's two.
 - The order of the list's lines, repeated lines and blank lines make no difference.
 - If a base word isn't approved, the form that begins most like it is the stem, and of several the
@@ -48,7 +55,8 @@
   one, or with a byte-order mark that isn't the start of the file. Joiners and non-joiners are fine.
 - The whole third field is one label, so "N;PL" isn't split. Spaces around it don't count. The
   report leaves out invisible direction marks, and shows direction overrides as �.
-- `build` replaces earlier output. If it's stopped just as it does so, the .dic file may be missing,
-  and .draft files may be left. Running it again mends both.
+- `build` replaces earlier output. If it's stopped or the disk fails just as it does so, the .dic
+  file may be missing, and .draft files may be left. Running it again mends both.
+- If an output file is a link that leads out of its folder, `build` leaves it, and exits with 3.
 - If a build replaces the files while `expand` is reading them, `expand` prints nothing and exits
   with 2.

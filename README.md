@@ -25,15 +25,15 @@ read, and 3 if the output couldn't be written.
 
 ## How it works
 1. src/changes.stet derives each form's change of ending, such as y to ies. A change that only one
-   word has is irregular, and its form stays whole.
+   word has is irregular, and its form stays whole. A stem that the others can spell is left out.
 2. src/bundles.stet gathers the changes that occur together.
 3. src/grouping.stet makes groups of the bundles that save the most entries. If there are too few
    groups, bundles share them under conditions such as `[dt]y` (src/sharing.stet).
 4. src/assembly.stet gives a word a group only if it's safe, and lists whole whatever is left.
 
 The search is greedy, so under a tight limit it may miss the best possible choice. Four million
-forms, at 50 to a word, take about 30 seconds and 750 MB. At 1,000 to a word, with many gaps, they
-take nearly three minutes.
+forms, at 50 to a word, take 20 to 30 seconds and up to 1 GB. At 1,000 to a word, with many gaps,
+they take about four minutes.
 
 ## What's proved, and what isn't
 **Proved,** for every list that's accepted:
@@ -43,8 +43,9 @@ take nearly three minutes.
   group that would make an unapproved form of it.
 - It never has more groups than the limit.
 - Every label of the list has a row in the table of lost labels, with a spelling that had it, and
-  no other label has one. A build succeeds only if it has printed the report that ends with that
-  table.
+  no other label has one.
+- A build succeeds only if saving that dictionary did, and it has printed the report that ends with
+  that table.
 
 These proofs begin with the lines that Stet's library reads from the file. They end with the text
 that's handed over to be saved, and the rows that the library lays out as a table.
@@ -58,8 +59,8 @@ saved without those checks, and the checks themselves are only tested.
 - The report's counts and layout, which are compared with the list and the two files.
 - That conditions and the files mean to a checker what they mean here. The tests use a separate
   expander and Vim's spelling checker. Hunspell itself hasn't been tried.
-- That irregular forms stay whole, and that regular ones are saved when there are groups to spare.
-  The tests use a plain model of which are which (src/model.tests).
+- That irregular forms stay whole, and that with groups to spare, there's no entry that the others
+  could do without. The tests use a plain model of which forms are regular (src/model.tests).
 - How many entries are saved under a tight limit (src/savings.tests). On small drawn lists with one
   to three groups, the search is compared with the best choice, and the tests fail if it saves less
   than it does today:
@@ -72,3 +73,4 @@ saved without those checks, and the checks themselves are only tested.
 - That the files are saved as they were checked, that the list is never overwritten, even through a
   link, and that a crash, a failing disk or a second run never leaves a dictionary beside another
   run's rules.
+- That `expand` never mixes the files of two builds.
