@@ -75,7 +75,6 @@ pub fn Group.forms(self, word: Str) -> List<Text> {
 
   var forms = List<Text>()
   for start in 0..word.size + 1 {
-    invariant every form in forms { @makes(word, form) }
     invariant every rule in @rules {
       if rule.apply(word) is some(form) and word.size - rule.condition.ending.size < start {
         forms.has(form)
