@@ -8,8 +8,8 @@
 - **Is a base word approved just by being one?** We say no, since it may be a bare root. Only the
   forms are approved.
 - **Which checker?** We write Hunspell's .aff and .dic files, and the user gives the limit on groups.
-  Other readers of those files can differ. Vim drops a word that begins with `#`, misreads some with
-  a slash or a backslash, and takes `*` or `~` in a condition for a pattern, which can admit
+  Other readers of those files can differ. Vim drops a word that begins with `#`, misreads one with
+  `\/` in it, and takes `*` or `~` in a condition for a pattern, which can admit
   unapproved forms. If Vim has to be served, such words could be refused or kept whole.
 - **Should the checker itself be strict about capitals?** We take "exactly" to be about the
   expansion, so Hunspell still accepts "Cat" for "cat", and two approved words joined by a hyphen.
