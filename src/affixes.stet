@@ -1,55 +1,91 @@
-// Ending rules, their groups and the entries that carry them: what a spelling checker is given.
+// Rules, their groups and the entries that carry them: what a spelling checker is given.
 
-// What the end of a word has to look like: `ending`, with one of `letters` just before it. With no
-// letters, anything or nothing may come before it.
-pub data Condition { letters: Text = "", ending: Text = "" }
+// The end of a word that a rule changes.
+pub type Side = prefix | ending
 
-pub fn Condition.matches(self, word: Str) -> Bool {
+// What that end of a word has to look like: `text`, with one of `letters` just further in. With no
+// letters, anything or nothing may be there.
+pub data Condition { letters: Text = "", text: Text = "" }
+
+fn Condition.matches_ending(self, word: Str) -> Bool {
   // It goes by whole characters, and not by bytes.
   claim result
-    == (word.strip_suffix(@ending) is some(before)
+    == (word.strip_suffix(@text) is some(before)
       and (@letters.is_empty()
         or (utf8_chars(before).last() is some(letter) and utf8_chars(@letters).has(letter))))
 
-  var rest = word.strip_suffix(@ending) else return false
+  var rest = word.strip_suffix(@text) else return false
   if @letters.is_empty() { return true }
 
   last = rest.next_back() else return false
-  proof utf8_chars_cut(word[..word.size - @ending.size], rest.size)
+  proof utf8_chars_cut(word[..word.size - @text.size], rest.size)
   @letters.chars.has(last)
+}
+
+fn Condition.matches_beginning(self, word: Str) -> Bool {
+  claim result
+    == (word.strip_prefix(@text) is some(after)
+      and (@letters.is_empty()
+        or (utf8_chars(after).first() is some(letter) and utf8_chars(@letters).has(letter))))
+
+  var rest = word.strip_prefix(@text) else return false
+  if @letters.is_empty() { return true }
+
+  first = rest.next_char() else return false
+  @letters.chars.has(first)
 }
 
 pub data Rule { strip: Text, add: Text, condition: Condition = Condition {} }
 
 // Returns the form that the rule makes of `word`, if it applies. As in Hunspell, a rule never
 // strips a whole word.
-pub fn Rule.apply(self, word: Str) -> Text? {
-  claim (result is not none)
-    == (@condition.matches(word) and @strip.size < word.size and word.ends_with(@strip))
-  claim if result is some(form) {
-    form.bytes == word.bytes[..word.size - @strip.size] + @add.bytes
+pub fn Rule.apply(self, word: Str, side: Side) -> Text? {
+  claim (result is not none) == match side {
+    :prefix =>
+      @condition.matches_beginning(word) and @strip.size < word.size and word.starts_with(@strip)
+    :ending =>
+      @condition.matches_ending(word) and @strip.size < word.size and word.ends_with(@strip)
   }
 
-  root = word.strip_suffix(@strip) else return none
-  if root.is_empty() or not @condition.matches(word) { return none }
+  claim if result is some(form) {
+    form.bytes == match side {
+      :prefix => @add.bytes + word.bytes[@strip.size..]
+      :ending => word.bytes[..word.size - @strip.size] + @add.bytes
+    }
+  }
 
-  root + @add
+  match side {
+    :prefix => {
+      root = try word.strip_prefix(@strip)
+      if root.is_empty() or not @condition.matches_beginning(word) { none } else { @add + root }
+    }
+    :ending => {
+      root = try word.strip_suffix(@strip)
+      if root.is_empty() or not @condition.matches_ending(word) { none } else { root + @add }
+    }
+  }
 }
 
-// A group may have many thousands of rules, so their positions are listed by the ending that each
+pub data Kind { side: Side = :ending }
+
+// A group may have many thousands of rules, so their positions are listed by the text that each
 // one's condition asks for.
-pub type Group { pub readonly rules: List<Rule>, by_ending: Map<Text, List<Size>> }
+pub type Group {
+  pub readonly kind: Kind,
+  pub readonly rules: List<Rule>,
+  by_text: Map<Text, List<Size>>,
+}
   claim every at, rule in @rules {
-    @by_ending.get(rule.condition.ending) is some(listed) and listed.has(at)
+    @by_text.get(rule.condition.text) is some(listed) and listed.has(at)
   }
 
-pub fn Group.new(take rules: List<Rule>) -> Group {
-  claim result.rules == old rules
+pub fn Group.new(take rules: List<Rule>, kind: Kind = Kind {}) -> Group {
+  claim result.rules == old rules and result.kind == kind
 
-  var by_ending = Map<Text, List<Size>>()
-  for at, rule in rules { by_ending.get_or_insert(rule.condition.ending, []).push(at) }
+  var by_text = Map<Text, List<Size>>()
+  for at, rule in rules { by_text.get_or_insert(rule.condition.text, []).push(at) }
 
-  Group { rules, by_ending }
+  Group { kind, rules, by_text }
 }
 
 // A word of the dictionary, with the positions of its groups. It's whole if it has none.
@@ -58,7 +94,7 @@ pub data Entry { word: Text, groups: List<Size> = [] }
 pub data Dictionary { groups: List<Group>, entries: List<Entry> }
 
 pub spec fn Group.makes(self, word: Str, form: Text) -> Bool {
-  any rule in @rules { rule.apply(word) == form }
+  any rule in @rules { rule.apply(word, @kind.side) == form }
 }
 
 pub spec fn Entry.spells(self, groups: [Group], spelling: Text) -> Bool {
@@ -74,15 +110,19 @@ pub fn Group.forms(self, word: Str) -> List<Text> {
   claim every form: Text { result.has(form) == @makes(word, form) }
 
   var forms = List<Text>()
-  for start in 0..word.size + 1 {
+  side = @kind.side
+  for cut in 0..word.size + 1 {
     invariant every rule in @rules {
-      if rule.apply(word) is some(form) and word.size - rule.condition.ending.size < start {
+      size = rule.condition.text.size
+      if rule.apply(word, side) is some(form)
+          and (if side is :prefix { size } else { word.size - size }) < cut {
         forms.has(form)
       }
     }
 
-    if word.is_boundary(start) and @by_ending.get(word[start..]) is some(listed) {
-      forms.append(listed.filter_map(at => @rules[at].apply(word)))
+    if word.is_boundary(cut)
+        and @by_text.get(if side is :prefix { word[..cut] } else { word[cut..] }) is some(listed) {
+      forms.append(listed.filter_map(at => @rules[at].apply(word, side)))
     }
   }
 

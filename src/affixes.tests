@@ -1,26 +1,39 @@
 fn y_to_ies() -> Rule {
-  Rule { strip: "y", add: "ies", condition: Condition { letters: "lrt", ending: "y" } }
+  Rule { strip: "y", add: "ies", condition: Condition { letters: "lrt", text: "y" } }
 }
 
 test "a rule removes one ending and adds another" {
-  expect Rule { strip: "ar", add: "é" }.apply("cantar") == "canté"
-  expect Rule { strip: "", add: "s" }.apply("cat") == "cats"
-  expect Rule { strip: "r", add: "" }.apply("cantar") == "canta"
-  expect Rule { strip: "ar", add: "é" }.apply("comer") is none
+  expect Rule { strip: "ar", add: "é" }.apply("cantar", :ending) == "canté"
+  expect Rule { strip: "", add: "s" }.apply("cat", :ending) == "cats"
+  expect Rule { strip: "r", add: "" }.apply("cantar", :ending) == "canta"
+  expect Rule { strip: "ar", add: "é" }.apply("comer", :ending) is none
 }
 
 test "a rule never strips a whole word" {
-  expect Rule { strip: "ir", add: "o" }.apply("ir") is none
+  expect Rule { strip: "ir", add: "o" }.apply("ir", :ending) is none
 }
 
 test "a condition looks at the letter before its ending" {
-  expect y_to_ies().apply("city") == "cities"
-  expect y_to_ies().apply("day") is none
-  expect y_to_ies().apply("ciTy") is none
-  expect not y_to_ies().condition.matches("y")
-  expect Condition { letters: "éñ" }.matches("café")
-  expect not Condition { letters: "éñ" }.matches("cafe")
-  expect not Condition { letters: "éñ" }.matches("caf©")  // é and © end in the same byte.
+  expect y_to_ies().apply("city", :ending) == "cities"
+  expect y_to_ies().apply("day", :ending) is none
+  expect y_to_ies().apply("ciTy", :ending) is none
+  expect not y_to_ies().condition.matches_ending("y")
+  expect Condition { letters: "éñ" }.matches_ending("café")
+  expect not Condition { letters: "éñ" }.matches_ending("cafe")
+  expect not Condition { letters: "éñ" }.matches_ending("caf©")  // é and © end in the same byte.
+}
+
+test "a prefix rule removes one beginning and adds another, but never strips a whole word" {
+  expect Rule { strip: "", add: "ne" }.apply("dělat", :prefix) == "nedělat"
+  expect Rule { strip: "b", add: "bh" }.apply("bád", :prefix) == "bhád"
+  expect Rule { strip: "é", add: "" }.apply("état", :prefix) == "tat"
+  expect Rule { strip: "b", add: "bh" }.apply(each("b", "cab", "Bád"), :prefix) is none
+}
+
+test "a prefix rule's condition looks at the letter after its beginning" {
+  rule = Rule { strip: "b", add: "bh", condition: Condition { letters: "aá", text: "b" } }
+  expect Group([rule], Kind { side: :prefix }).forms("bád") == ["bhád"]
+  expect rule.apply(each("bó", "bb", "abá"), :prefix) is none  // á and ó begin with the same byte.
 }
 
 test "a dictionary spells its words, and what their own groups make of them" {

@@ -1,5 +1,5 @@
 // Hunspell's two files: what they can hold, and how to write a dictionary as them.
-import ./affixes { Condition, Dictionary, Entry, Rule }
+import ./affixes { Condition, Dictionary, Entry, Rule, Side }
 
 // Hunspell numbers its flags from 1 to 65,000.
 pub const max_groups = 65_000
@@ -31,18 +31,28 @@ pub fn can_write_change(strip: Str, add: Str) -> Bool {
     and not add.has('/')
 }
 
-fn ending_field(ending: Str) -> Str {
-  if ending.is_empty() { "0" } else { ending }
+pub table keyword(side: Side) -> Str {
+  :prefix => "PFX"
+  :ending => "SFX"
 }
 
-fn condition_field(condition: Condition) -> Text {
-  if not condition.letters.is_empty() { return "[{condition.letters}]{condition.ending}" }
-
-  if condition.ending.is_empty() { "." } else { condition.ending }
+fn affix_field(affix: Str) -> Str {
+  if affix.is_empty() { "0" } else { affix }
 }
 
-fn rule_line(flag: Int, rule: Rule) -> Text {
-  "SFX {flag} {ending_field(rule.strip)} {ending_field(rule.add)} {condition_field(rule.condition)}\n"
+fn condition_field(condition: Condition, side: Side) -> Text {
+  if condition == Condition {} { return "." }
+
+  brackets = if condition.letters.is_empty() { "" } else { "[{condition.letters}]" }
+  match side {
+    :prefix => condition.text + brackets
+    :ending => brackets + condition.text
+  }
+}
+
+fn rule_line(flag: Int, rule: Rule, side: Side) -> Text {
+  (strip, add) = (affix_field(rule.strip), affix_field(rule.add))
+  "{keyword(side)} {flag} {strip} {add} {condition_field(rule.condition, side)}\n"
 }
 
 fn entry_line(entry: Entry) -> Text {
@@ -54,8 +64,9 @@ fn entry_line(entry: Entry) -> Text {
 pub fn write(dictionary: Dictionary) -> Files {
   var aff = "SET UTF-8\nFLAG num\n"
   for at, group in dictionary.groups {
-    aff.add("\nSFX {at + 1} N {group.rules.size}\n")
-    for rule in group.rules { aff.add(rule_line(at + 1, rule)) }
+    side = group.kind.side
+    aff.add("\n{keyword(side)} {at + 1} N {group.rules.size}\n")
+    for rule in group.rules { aff.add(rule_line(at + 1, rule, side)) }
   }
 
   var dic = "{dictionary.entries.size}\n"

@@ -1,16 +1,23 @@
-import ./affixes { Group }
+import ./affixes { Group, Kind }
 
 fn sample() -> Dictionary {
   Dictionary {
     groups: [
       Group([
         Rule { strip: "", add: "s", condition: Condition { letters: "kñ" } },
-        Rule { strip: "y", add: "ies", condition: Condition { letters: "rt", ending: "y" } },
+        Rule { strip: "y", add: "ies", condition: Condition { letters: "rt", text: "y" } },
       ]),
       Group([
         Rule { strip: "", add: "ing" },
-        Rule { strip: "r", add: "", condition: Condition { ending: "ar" } },
+        Rule { strip: "r", add: "", condition: Condition { text: "ar" } },
       ]),
+      Group(
+        [
+          Rule { strip: "", add: "ne" },
+          Rule { strip: "b", add: "bh", condition: Condition { letters: "aá", text: "b" } },
+        ],
+        Kind { side: :prefix },
+      ),
     ],
     entries: [Entry { word: "km/h" }, Entry { word: "try", groups: [0, 1] }],
   }
@@ -27,6 +34,10 @@ const sample_aff = """
   SFX 2 N 2
   SFX 2 0 ing .
   SFX 2 r 0 ar
+
+  PFX 3 N 2
+  PFX 3 0 ne .
+  PFX 3 b bh b[aá]
 
   """
 

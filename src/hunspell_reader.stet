@@ -1,12 +1,12 @@
-// Reads back the part of Hunspell's format that we write. It refuses the rest, such as prefixes,
+// Reads back the part of Hunspell's format that we write. It refuses the rest, such as compounds,
 // because skipping a line would give the wrong spellings.
-import ./affixes { Condition, Dictionary, Entry, Group, Rule }
+import ./affixes { Condition, Dictionary, Entry, Group, Kind, Rule, Side }
 import ./hunspell { Files }
 
 pub table Problem | message: Str {
   bad_heading     | "expected SET UTF-8, and then FLAG num"
-  bad_group       | "expected the next group, as SFX NUMBER N COUNT"
-  bad_rule        | "expected a rule of this group, as SFX NUMBER STRIP ADD CONDITION"
+  bad_group       | "expected the next group, as SFX or PFX, and then NUMBER N COUNT"
+  bad_rule        | "expected a rule of this group, as its SFX or PFX, and then NUMBER STRIP ADD CONDITION"
   missing_rules   | "the file ends before this group's last rule"
   bad_count       | "expected the number of entries that follow"
   bad_word        | "expected a word, with no grammatical notes"
@@ -16,37 +16,48 @@ pub table Problem | message: Str {
 pub type File = aff | dic
 pub data Unreadable { file: File, line_number: Int, problem: Problem }
 
-fn read_ending(field: Str) -> Str {
+fn read_affix(field: Str) -> Str {
   if field == "0" { "" } else { field }
 }
 
-fn read_condition(field: Str) -> Condition? {
+fn read_condition(field: Str, side: Side) -> Condition? {
   if field == "." { return Condition {} }
 
-  var condition = Condition { ending: field }
-  if field.strip_prefix("[") is some(rest) {
-    (letters, ending) = rest.cut(']')
-    if letters.is_empty() { return none }
-    condition = Condition { letters, ending: try ending }
+  var condition = Condition { text: field }
+  if field.cut('[') is (before, some(rest)) {
+    (letters, some(after)) = rest.cut(']') else return none
+    (text, further_in) = if side is :prefix { (before, after) } else { (after, before) }
+    if letters.is_empty() or not further_in.is_empty() { return none }
+    condition = Condition { letters, text }
   }
 
-  if not (condition.letters + condition.ending).chars.all(hunspell.is_literal) { return none }
+  if not (condition.letters + condition.text).chars.all(hunspell.is_literal) { return none }
 
   condition
 }
 
-fn read_rule(line: Str, flag: Int) -> Rule? {
+fn read_rule(line: Str, flag: Int, side: Side) -> Rule? {
   fields = line.split(' ').list()
-  ["SFX", number, strip, add, condition] = fields else return none
-  if number != "{flag}" or fields.has("") or line.has_controls() { return none }
+  [keyword, number, strip, add, condition] = fields else return none
+  if keyword != hunspell.keyword(side) or number != "{flag}" { return none }
+  if fields.has("") or line.has_controls() { return none }
 
   rule = Rule {
-    strip: read_ending(strip),
-    add: read_ending(add),
-    condition: try read_condition(condition),
+    strip: read_affix(strip),
+    add: read_affix(add),
+    condition: try read_condition(condition, side),
   }
 
   if hunspell.can_write_change(rule.strip, rule.add) { rule } else { none }
+}
+
+// Returns the group's kind, and how many rules it has.
+fn read_group_heading(line: Str, flag: Int) -> (Kind, Int)? {
+  [keyword, number, "N", count] = line.split(' ').list() else return none
+  if number != "{flag}" { return none }
+
+  side = try Side.all.first_where(side => hunspell.keyword(side) == keyword)
+  (Kind { side }, try count.parse_digits(10))
 }
 
 fn in_aff(index: Int, problem: Problem) -> Unreadable {
@@ -61,17 +72,16 @@ fn read_groups(aff: Str) -> List<Group> {
   while at < lines.size {
     if not lines[at].is_empty() {
       flag = groups.size + 1
-      count =
-        lines[at].strip_prefix("SFX {flag} N ")?.parse_digits(10) else fail in_aff(at, :bad_group)
+      (kind, count) = read_group_heading(lines[at], flag) else fail in_aff(at, :bad_group)
       if count >= lines.size - at { fail in_aff(at, :missing_rules) }
 
       var rules = List<Rule>()
       for _ in 0..count {
         at += 1
-        rules.push(read_rule(lines[at], flag) else fail in_aff(at, :bad_rule))
+        rules.push(read_rule(lines[at], flag, kind.side) else fail in_aff(at, :bad_rule))
       }
 
-      groups.push(Group(rules))
+      groups.push(Group(rules, kind))
     }
 
     at += 1

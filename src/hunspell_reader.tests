@@ -9,7 +9,7 @@ fn problem_in(rules: Str, words: Str) -> (File, Int, Problem)? {
 test "reads rules, conditions and escaped slashes" {
   rules: List<Rule> = [
     Rule { strip: "", add: "s" },
-    Rule { strip: "y", add: "ies", condition: Condition { letters: "rt", ending: "y" } },
+    Rule { strip: "y", add: "ies", condition: Condition { letters: "rt", text: "y" } },
   ]
 
   expect read(Files { aff, dic }) == Dictionary {
@@ -20,7 +20,7 @@ test "reads rules, conditions and escaped slashes" {
 
 test "rules that we wouldn't write are refused, and not skipped" {
   expect problem_in("SET ISO8859-1\nFLAG num\n", dic) == (:aff, 1, :bad_heading)
-  expect problem_in(aff + each("PFX 2 N 0\n", "SFX 1 N 0\n", "SFX 2 Y 0\n"), dic)
+  expect problem_in(aff + each("REP 2 N 0\n", "PFX 1 N 0\n", "SFX 1 N 0\n", "SFX 2 Y 0\n"), dic)
     == (:aff, 7, :bad_group)
   expect problem_in(aff + "SFX 2 N 1\n", dic) == (:aff, 7, :missing_rules)
 }
@@ -33,10 +33,29 @@ test "a rule that we wouldn't write is refused" {
     "1 0 s a.",
     "1 0 s [a",
     "1 0 s []a",
+    "1 0 s a[b]",
     "1 0 s",
     "1  s .",
   )
   expect problem_in(aff.replace("1 0 s .", rule), dic) == (:aff, 5, :bad_rule)
+}
+
+const prefix_aff = "SET UTF-8\nFLAG num\n\nPFX 1 N 2\nPFX 1 0 un .\nPFX 1 b bh b[aá]\n"
+
+test "reads prefix rules, whose brackets come last" {
+  rules: List<Rule> = [
+    Rule { strip: "", add: "un" },
+    Rule { strip: "b", add: "bh", condition: Condition { letters: "aá", text: "b" } },
+  ]
+
+  expect read(Files { aff: prefix_aff, dic }).groups == [Group(rules, Kind { side: :prefix })]
+  expect problem_in(prefix_aff.replace("b[aá]", each("[b]a", "b[a]d", "b[a][d]", "b[]")), dic)
+    == (:aff, 6, :bad_rule)
+}
+
+test "a rule of the wrong kind for its group is refused" {
+  expect problem_in(aff.replace("SFX 1 y ies [rt]y", "PFX 1 y ies y"), dic) == (:aff, 6, :bad_rule)
+  expect problem_in(prefix_aff.replace("PFX 1 0", "SFX 1 0"), dic) == (:aff, 5, :bad_rule)
 }
 
 test "a dictionary that's cut short, or isn't for these rules, is refused" {
@@ -80,11 +99,12 @@ test "damaged files are read or refused, with no panic" (
   new_byte: u8?,
   in_rules: Bool,
 ) {
-  var bytes = copy (if in_rules { aff } else { dic }).bytes
+  rules = each(aff, prefix_aff)
+  var bytes = copy (if in_rules { rules } else { dic }).bytes
   at = Int(position) % bytes.size
   if new_byte is some(byte) { bytes[at] = byte } else { bytes.truncate(at) }
 
   damaged = bytes.utf8_lossy()
-  files = if in_rules { Files { aff: damaged, dic } } else { Files { aff, dic: damaged } }
+  files = if in_rules { Files { aff: damaged, dic } } else { Files { aff: rules, dic: damaged } }
   _ = read(files).expand() catch Unreadable(_) { return }
 }

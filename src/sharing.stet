@@ -80,7 +80,7 @@ fn letter_list(letters: Set<Char>) -> Text {
 // Returns the shortest conditions that match all of a part's words, and no other word of the group.
 fn SharedGroup.conditions(self, part: Part) -> List<Condition> {
   ending = ending_of(part.changes)
-  if @owners[ending] is :one(_) { return [Condition { ending }] }
+  if @owners[ending] is :one(_) { return [Condition { text: ending }] }
 
   var letters_before = Map<Text, Set<Char>>()
   for tail in part.tails {
@@ -93,13 +93,13 @@ fn SharedGroup.conditions(self, part: Part) -> List<Condition> {
   conditions = letters_before.map((rest, letters) => {
     listed = letter_list(letters)
     if letters.size == 1 {
-      Condition { ending: listed + rest }
+      Condition { text: listed + rest }
     } else {
-      Condition { letters: listed, ending: rest }
+      Condition { letters: listed, text: rest }
     }
   })
 
-  conditions.sorted_by(condition => (condition.ending[..], condition.letters[..]))
+  conditions.sorted_by(condition => (condition.text[..], condition.letters[..]))
 }
 
 pub fn SharedGroup.finish(self) -> Group {
