@@ -66,7 +66,11 @@ pub fn Rule.apply(self, word: Str, side: Side) -> Text? {
   }
 }
 
-pub data Kind { side: Side = :ending }
+// Hunspell marks a group that combines with a Y, and any other with an N.
+pub data Kind { side: Side = :ending, combines: Bool = false }
+
+pub const combining_prefixes = Kind { side: :prefix, combines: true }
+pub const combining_endings = Kind { side: :ending, combines: true }
 
 // A group may have many thousands of rules, so their positions are listed by the text that each
 // one's condition asks for.
@@ -97,11 +101,29 @@ pub spec fn Group.makes(self, word: Str, form: Text) -> Bool {
   any rule in @rules { rule.apply(word, @kind.side) == form }
 }
 
-pub spec fn Entry.spells(self, groups: [Group], spelling: Text) -> Bool {
-  @word == spelling or any at in @groups { at < groups.size and groups[at].makes(@word, spelling) }
+// Whether one of the entry's groups of this kind makes `form` of `word`.
+pub spec fn Entry.makes(self, groups: [Group], kind: Kind, word: Str, form: Text) -> Bool {
+  any at in @groups {
+    at < groups.size and groups[at].kind == kind and groups[at].makes(word, form)
+  }
 }
 
-// What a dictionary means: it spells each entry's word, and each form that its groups make of it.
+// The ending rule goes first, and the prefix rule meets the result.
+pub spec fn Entry.makes_combined(self, groups: [Group], form: Text) -> Bool {
+  any inflected: Text {
+    @makes(groups, combining_endings, @word, inflected)
+      and @makes(groups, combining_prefixes, inflected, form)
+  }
+}
+
+pub spec fn Entry.spells(self, groups: [Group], spelling: Text) -> Bool {
+  @word == spelling
+    or (any at in @groups { at < groups.size and groups[at].makes(@word, spelling) })
+    or @makes_combined(groups, spelling)
+}
+
+// What a dictionary means: it spells each entry's word, and each form that its groups make of it,
+// alone or combined.
 pub spec fn Dictionary.spells(self, spelling: Text) -> Bool {
   any entry in @entries { entry.spells(@groups, spelling) }
 }
@@ -129,11 +151,32 @@ pub fn Group.forms(self, word: Str) -> List<Text> {
   forms
 }
 
+// Returns the forms that a prefix group would be combined with.
+pub fn Entry.combining_forms(self, groups: [Group]) -> List<Text> {
+  claim every form: Text {
+    result.has(form) == @makes(groups, combining_endings, @word, form)
+  }
+
+  var forms = List<Text>()
+  for at in @groups {
+    if groups[at].kind == combining_endings { forms.append(groups[at].forms(@word)) }
+  }
+
+  forms
+}
+
 pub fn Entry.spellings(self, groups: [Group]) -> List<Text> {
   claim every spelling: Text { result.has(spelling) == @spells(groups, spelling) }
 
   var spellings: List<Text> = [@word]
   for at in @groups { spellings.append(groups[at].forms(@word)) }
+
+  prefixes = @groups.filter(at => groups[at].kind == combining_prefixes)
+  if prefixes.is_empty() { return spellings }
+
+  for inflected in @combining_forms(groups) {
+    for at in prefixes { spellings.append(groups[at].forms(inflected)) }
+  }
 
   spellings
 }

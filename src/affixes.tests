@@ -48,3 +48,37 @@ test "a dictionary spells its words, and what their own groups make of them" {
 
   expect dictionary.expand().keys() == ["try", "tries", "trying", "say", "July"]
 }
+
+fn group_of(kind: Kind, strip: Str, add: Str) -> Group { Group([Rule { strip, add }], kind) }
+
+fn spelled(word: Str, groups: [Group]) -> List<Text> {
+  Entry { word, groups: List.filled_by(groups.size, at => at) }.spellings(groups).sorted()
+}
+
+test "a prefix and an ending combine only if both groups do" {
+  (prefix_combines, ending_combines) = (each(true, false), each(true, false))
+  spellings = spelled("lock", [
+    group_of(Kind { side: :prefix, combines: prefix_combines }, "", "un"),
+    group_of(Kind { side: :ending, combines: ending_combines }, "", "s"),
+  ])
+
+  expect spellings[..3] == ["lock", "locks", "unlock"]
+  expect spellings[3..].join(" ")
+    == if prefix_combines and ending_combines { "unlocks" } else { "" }
+}
+
+test "two prefixes never combine, and nor do two endings" {
+  expect spelled("do", ["re", "un"].map(add => group_of(combining_prefixes, "", add)))
+    == ["do", "redo", "undo"]
+  expect spelled("do", ["er", "s"].map(add => group_of(combining_endings, "", add)))
+    == ["do", "doer", "dos"]
+}
+
+test "the prefix rule meets what the ending rule has made" {
+  ending = group_of(combining_endings, "b", "c")
+  expect spelled("abb", [group_of(combining_prefixes, "abc", "x"), ending]) == ["abb", "abc"]
+  expect spelled("ab", [group_of(combining_prefixes, "a", "x"), ending]) == ["ab", "ac", "xb", "xc"]
+
+  rule = Rule { strip: "", add: "x", condition: Condition { letters: "c", text: "a" } }
+  expect spelled("ab", [Group([rule], combining_prefixes), ending]) == ["ab", "ac", "xac"]
+}

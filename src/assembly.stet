@@ -1,6 +1,6 @@
 // Turns a plan into a dictionary. This is what makes the dictionary exact, whatever the plan says,
 // so the search that makes the plan needs no proof: a bad plan only saves fewer entries.
-import ./affixes { Dictionary, Entry, Group }
+import ./affixes { Dictionary, Entry, Group, combining_prefixes }
 
 // The groups, best first, the words that ask for them, and the entries that this should save.
 pub data Plan { groups: List<Group> = [], requests: List<Entry> = [], saving: Int = 0 }
@@ -20,6 +20,18 @@ fn may_receive(word: Str, group: Group, approved: Set<Text>) -> Bool {
   group.forms(word).all(form => approved.has(form))
 }
 
+// Takes away each prefix group that would make an unapproved form together with an ending group.
+fn without_unsafe_prefixes(take entry: Entry, groups: [Group], approved: Set<Text>) -> Entry {
+  if not entry.groups.any(at => groups[at].kind == combining_prefixes) { return entry }
+
+  inflected = entry.combining_forms(groups)
+  kept = entry.groups.filter(
+    at => groups[at].kind != combining_prefixes
+      or inflected.all(form => may_receive(form, groups[at], approved))
+  )
+  Entry { word: entry.word, groups: kept }
+}
+
 // Returns an entry with the groups that the word may have, or none if it may have none.
 fn grant(request: Entry, groups: [Group], approved: Set<Text>) -> Entry? {
   claim if result is some(entry) { is_safe(entry, groups, approved) }
@@ -29,9 +41,8 @@ fn grant(request: Entry, groups: [Group], approved: Set<Text>) -> Entry? {
   granted = request.groups.filter(
     at => at < groups.size and may_receive(request.word, groups[at], approved)
   )
-  if granted.is_empty() { return none }
-
-  Entry { word: request.word, groups: granted }
+  entry = without_unsafe_prefixes(Entry { word: request.word, groups: granted }, groups, approved)
+  if entry.groups.is_empty() { none } else { entry }
 }
 
 pub fn assemble(approved: Set<Text>, plan: Plan, max_groups: Size) -> Dictionary {

@@ -1,4 +1,4 @@
-import ./affixes { Rule }
+import ./affixes { Rule, combining_endings }
 
 fn adding(endings: [Text]) -> Group { Group(endings.map(add => Rule { strip: "", add })) }
 
@@ -35,4 +35,18 @@ test "groups past the limit are dropped, and their forms stay whole" {
   dictionary = assemble(approved_words(), plan_for("walk"), 1)
   expect dictionary.groups == [adding(["s"])]
   expect words_of(dictionary) == "go goes ran run runs walk[0] walked"
+}
+
+test "a prefix group is refused if even one of its combined forms isn't approved" {
+  plan = Plan {
+    groups: [
+      Group([Rule { strip: "", add: "s" }], combining_endings),
+      Group([Rule { strip: "", add: "re" }], combining_prefixes),
+      Group([Rule { strip: "", add: "un" }], combining_prefixes),
+    ],
+    requests: [Entry { word: "tie", groups: [0, 1, 2] }],
+  }
+
+  approved = Set.of<Text>(["tie", "ties", "retie", "untie", "unties"])
+  expect words_of(assemble(approved, plan, 3)) == "retie tie[0, 2]"
 }

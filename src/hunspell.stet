@@ -64,8 +64,8 @@ fn entry_line(entry: Entry) -> Text {
 pub fn write(dictionary: Dictionary) -> Files {
   var aff = "SET UTF-8\nFLAG num\n"
   for at, group in dictionary.groups {
-    side = group.kind.side
-    aff.add("\n{keyword(side)} {at + 1} N {group.rules.size}\n")
+    (side, mark) = (group.kind.side, if group.kind.combines { "Y" } else { "N" })
+    aff.add("\n{keyword(side)} {at + 1} {mark} {group.rules.size}\n")
     for rule in group.rules { aff.add(rule_line(at + 1, rule, side)) }
   }
 

@@ -16,7 +16,7 @@ fn sample() -> Dictionary {
           Rule { strip: "", add: "ne" },
           Rule { strip: "b", add: "bh", condition: Condition { letters: "aá", text: "b" } },
         ],
-        Kind { side: :prefix },
+        Kind { side: :prefix, combines: true },
       ),
     ],
     entries: [Entry { word: "km/h" }, Entry { word: "try", groups: [0, 1] }],
@@ -35,7 +35,7 @@ const sample_aff = """
   SFX 2 0 ing .
   SFX 2 r 0 ar
 
-  PFX 3 N 2
+  PFX 3 Y 2
   PFX 3 0 ne .
   PFX 3 b bh b[aá]
 

@@ -5,7 +5,7 @@ import ./hunspell { Files }
 
 pub table Problem | message: Str {
   bad_heading     | "expected SET UTF-8, and then FLAG num"
-  bad_group       | "expected the next group, as SFX or PFX, and then NUMBER N COUNT"
+  bad_group       | "expected the next group, as SFX or PFX, its number, Y or N, and a count"
   bad_rule        | "expected a rule of this group, as its SFX or PFX, and then NUMBER STRIP ADD CONDITION"
   missing_rules   | "the file ends before this group's last rule"
   bad_count       | "expected the number of entries that follow"
@@ -53,11 +53,11 @@ fn read_rule(line: Str, flag: Int, side: Side) -> Rule? {
 
 // Returns the group's kind, and how many rules it has.
 fn read_group_heading(line: Str, flag: Int) -> (Kind, Int)? {
-  [keyword, number, "N", count] = line.split(' ').list() else return none
-  if number != "{flag}" { return none }
+  [keyword, number, mark, count] = line.split(' ').list() else return none
+  if number != "{flag}" or mark is not "Y" | "N" { return none }
 
   side = try Side.all.first_where(side => hunspell.keyword(side) == keyword)
-  (Kind { side }, try count.parse_digits(10))
+  (Kind { side, combines: mark == "Y" }, try count.parse_digits(10))
 }
 
 fn in_aff(index: Int, problem: Problem) -> Unreadable {

@@ -20,7 +20,7 @@ test "reads rules, conditions and escaped slashes" {
 
 test "rules that we wouldn't write are refused, and not skipped" {
   expect problem_in("SET ISO8859-1\nFLAG num\n", dic) == (:aff, 1, :bad_heading)
-  expect problem_in(aff + each("REP 2 N 0\n", "PFX 1 N 0\n", "SFX 1 N 0\n", "SFX 2 Y 0\n"), dic)
+  expect problem_in(aff + each("REP 2 N 0\n", "PFX 1 N 0\n", "SFX 1 N 0\n", "SFX 2 y 0\n"), dic)
     == (:aff, 7, :bad_group)
   expect problem_in(aff + "SFX 2 N 1\n", dic) == (:aff, 7, :missing_rules)
 }

@@ -22,6 +22,47 @@ test "expand prints each spelling once, in order" with scenarios {
   })
 }
 
+test "expand reads prefix groups, and prints the combined forms" with scenarios {
+  aff = """
+    SET UTF-8
+    FLAG num
+
+    PFX 1 Y 1
+    PFX 1 0 un .
+
+    SFX 2 Y 1
+    SFX 2 0 s .
+
+    SFX 3 N 1
+    SFX 3 0 ed .
+
+    PFX 4 N 1
+    PFX 4 0 re .
+
+    PFX 5 Y 2
+    PFX 5 b bh b[aá]
+    PFX 5 c g c
+
+    """
+
+  with_tool(() => {
+    write_file("x.aff", aff)
+    write_file("x.dic", "4\nbád/5\nbó/5\nc/2,5\nlock/1,2,3,4\n")
+    expect run_command("expand x.aff x.dic") == CommandResult {
+      stdout: "bhád\nbád\nbó\nc\ncs\ngs\nlock\nlocked\nlocks\nrelock\nunlock\nunlocks\n",
+    }
+  })
+}
+
+test "expand reports a rule of the wrong kind, with its line" with scenarios {
+  with_tool(() => {
+    write_file("x.aff", "SET UTF-8\nFLAG num\n\nPFX 1 Y 1\nSFX 1 0 s .\n")
+    write_file("x.dic", "1\ncat/1\n")
+    expect run_command("expand x.aff x.dic")
+      == refusal(1, "x.aff:5: {hunspell_reader.Problem.bad_rule.message}")
+  })
+}
+
 test "expand says which file is wrong, and where" with scenarios {
   with_tool(() => {
     write_file("a.aff", plural_aff)
