@@ -4,12 +4,13 @@
 // that has no gaps, and it saves an entry for each of its forms that no earlier bundle makes. To
 // find the best blocks is NP-hard, so we're greedy: grow a block from each change, take the best,
 // and repeat.
+import ./affixes { Kind }
 import ./changes { Change, ChangeId, Derivation, Stem, StemId }
 
 // A stem that has all of a bundle's changes, and the entries that the bundle saves on it.
 pub data User { word: Text, saving: Int }
 
-pub data Bundle { changes: List<Change>, users: List<User> }
+pub data Bundle { kind: Kind = Kind {}, changes: List<Change>, users: List<User> }
 
 pub fn total_saving(users: [User]) -> Int { users.sum(user => user.saving) }
 
@@ -128,7 +129,7 @@ fn Search.take_block(edit self, block: Block) -> Bundle {
 
   users.retain(user => user.saving > 0)
   kept.sort_by(change => (change.strip[..], change.add[..]))
-  Bundle { changes: kept, users }
+  Bundle { kind: @derivation.stems[block.stems[0]].kind, changes: kept, users }
 }
 
 // A change to grow a block from, and the most that we still expect that block to save.

@@ -1,4 +1,5 @@
-// Derives, for each form, the change of ending that makes it from its stem.
+// Derives, for each form, the change of ending or of beginning that makes it from its stem.
+import ./affixes { Kind, Side }
 import ./hunspell
 import ./word_list { SpellingId, WordList }
 
@@ -14,8 +15,8 @@ pub type StemId = Size
 // A change, and the approved form that it makes of one stem.
 pub data Inflection { change: ChangeId, form: SpellingId }
 
-// The inflections are in order of their changes.
-pub data Stem { word: Text, spelling: SpellingId, inflections: List<Inflection> }
+// The inflections are in order of their changes, and are for groups of this kind to make.
+pub data Stem { word: Text, spelling: SpellingId, kind: Kind, inflections: List<Inflection> }
 
 // The stems are in order, and the changes are numbered from that, so that the order of the list's
 // lines makes no difference to the output.
@@ -27,9 +28,13 @@ pub fn Stem.form_by(self, change: ChangeId) -> SpellingId? {
 }
 
 // Returns the smallest change that makes `form` of `stem`, if a rule could say it.
-fn change_between(stem: Str, form: Str) -> Change? {
-  kept = stem.common_prefix(form).size
-  (strip, add) = (stem[kept..], form[kept..])
+fn change_between(stem: Str, form: Str, side: Side) -> Change? {
+  kept = if side is :prefix { stem.common_suffix(form).size } else { stem.common_prefix(form).size }
+  (strip, add) = match side {
+    :prefix => (stem[..stem.size - kept], form[..form.size - kept])
+    :ending => (stem[kept..], form[kept..])
+  }
+
   if kept == 0 or stem == form or not hunspell.can_write_change(strip, add) { return none }
 
   Change { strip, add }
@@ -66,12 +71,18 @@ fn forms_by_stem(list: WordList) -> List<(SpellingId, List<SpellingId>)> {
   stems
 }
 
-pub fn derive(list: WordList) -> Derivation {
+pub fn derive(list: WordList, side: Side = :ending) -> Derivation {
   var stem_counts = Map<Change, Int>(), stems = List<Stem>()
   for (spelling, forms) in forms_by_stem(list) {
-    var stem = Stem { word: list.spelling(spelling), spelling, inflections: [] }
+    var stem = Stem {
+      word: list.spelling(spelling),
+      spelling,
+      kind: Kind { side },
+      inflections: [],
+    }
+
     for form in forms {
-      change = change_between(stem.word, list.spelling(form)) else continue
+      change = change_between(stem.word, list.spelling(form), side) else continue
       id = stem_counts.position_or_insert(change, 0)
       stem_counts.value_at(id) += 1
       stem.inflections.push(Inflection { change: id, form })

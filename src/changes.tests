@@ -1,8 +1,8 @@
 import ./samples { list_of }
 
 // Describes each stem, as in "try y>ies".
-fn derived(paradigms: Str) -> List<Text> {
-  derivation = derive(list_of(paradigms))
+fn derived(paradigms: Str, side: Side = :ending) -> List<Text> {
+  derivation = derive(list_of(paradigms), side)
   derivation.stems.map(stem => {
     changes = stem.inflections.map(each => derivation.changes[each.change])
     stem.word + changes.map(change => " {change.strip}>{change.add}").join("")
@@ -10,13 +10,13 @@ fn derived(paradigms: Str) -> List<Text> {
 }
 
 test "a change keeps all that the two words begin with, in whole characters" {
-  expect change_between("cantar", "canto") == Change { strip: "ar", add: "o" }
-  expect change_between("cantar", "canta") == Change { strip: "r", add: "" }
-  expect change_between("cedé", "cedè") == Change { strip: "é", add: "è" }
+  expect change_between("cantar", "canto", :ending) == Change { strip: "ar", add: "o" }
+  expect change_between("cantar", "canta", :ending) == Change { strip: "r", add: "" }
+  expect change_between("cedé", "cedè", :ending) == Change { strip: "é", add: "è" }
 }
 
 test "some forms have no change" {
-  expect change_between("go", each("go", "went", "Goes", "go0", "go up")) is none
+  expect change_between("go", each("go", "went", "Goes", "go0", "go up"), :ending) is none
 }
 
 test "a change that only one stem has is dropped, however often it's listed" {
@@ -41,3 +41,20 @@ test "words with one stem are pooled" {
 }
 
 test "a word that can't carry groups is no stem" { expect derived("a\\ a\\s; b\\ b\\s") == [] }
+
+test "a change of beginning keeps all that the two words end with, in whole characters" {
+  expect change_between("nosit", "nenosit", :prefix) == Change { strip: "", add: "ne" }
+  expect change_between("bád", "bhád", :prefix) == Change { strip: "b", add: "bh" }
+  expect change_between("état", "tat", :prefix) == Change { strip: "é", add: "" }
+  expect change_between("éa", "©a", :prefix) == Change { strip: "é", add: "©" }
+}
+
+test "what bars an ending bars a beginning" {
+  expect change_between("go", each("go", "went", "0go", "to go", "a/go"), :prefix) is none
+  expect change_between(each("0go", ".go", "[go", "a go"), "xgo", :prefix) is none
+}
+
+test "a change of beginning that only one stem has is dropped" {
+  expect derived("tie untie retie tied; lock unlock; gut ungut ungut; able disable", :prefix)
+    == ["gut >un", "lock >un", "tie >un"]
+}

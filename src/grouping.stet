@@ -9,10 +9,10 @@ import ./sharing { SharedGroup }
 data Cluster { tail: Text, users: List<User>, saving: Int }
 
 fn clusters_of(bundle: Bundle) -> List<Cluster> {
-  ending = sharing.ending_of(bundle.changes)
+  strip = sharing.longest_strip(bundle.changes)
   var by_tail = Map<Text, List<User>>()
   for user in bundle.users {
-    by_tail.get_or_insert(sharing.tail_of(user.word, ending), []).push(user)
+    by_tail.get_or_insert(sharing.tail_of(user.word, strip, bundle.kind.side), []).push(user)
   }
 
   by_tail.map((tail, users) => Cluster { tail, users, saving: total_saving(users) })
@@ -114,7 +114,8 @@ fn place_by_cluster(bundles: [Bundle], max_groups: Size) -> Planner {
   planner
 }
 
-// Splitting the bundles takes more rules, so it's only done if that saves more entries.
+// The bundles are all of one kind. Splitting them takes more rules, so it's only done if that saves
+// more entries.
 pub fn plan(bundles: [Bundle], max_groups: Size) -> Plan {
   var planner = place_by_bundle(bundles, max_groups)
   if planner.saving < possible_saving(bundles) {
@@ -123,7 +124,7 @@ pub fn plan(bundles: [Bundle], max_groups: Size) -> Plan {
   }
 
   Plan {
-    groups: planner.groups.map(group => group.finish()),
+    groups: planner.groups.map(group => group.finish(bundles[0].kind)),
     requests: planner.groups_by_word.map((word, groups) => Entry { word, groups: groups.sorted() }),
     saving: planner.saving,
   }

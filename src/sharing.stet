@@ -4,20 +4,38 @@
 // A word's *tail* is the most that a condition may look at: the ending that its bundle strips, and
 // a few letters before that. Words of different bundles can share a group if neither one's tail
 // ends with the other's.
-import ./affixes { Condition, Group, Rule }
+//
+// Prefixes work in the same way, as the endings of words that are written backward.
+import ./affixes { Condition, Group, Kind, Rule, Side }
 import ./changes { Change }
 import ./hunspell
 
 // This keeps conditions simple. With more, they'd begin to spell out single words.
 const context_letters = 2
 
-// A bundle's words all end in each thing that it strips, and so in the longest of them.
-pub fn ending_of(changes: [Change]) -> Text {
+// A bundle's words all have each thing that it strips, and so have the longest of them.
+pub fn longest_strip(changes: [Change]) -> Text {
   longest = changes.max_by(change => change.strip.size) else panic("a bundle has a change")
   longest.strip
 }
 
-pub fn tail_of(word: Str, ending: Str) -> Text {
+// Puts this side of the text last. Doing so twice gives the text back.
+fn turn(text: Str, side: Side) -> Text {
+  if side is :ending { return text }
+
+  var rest = text, turned = ""
+  while rest.next_back() is some(letter) { turned.push_char(letter) }
+  turned
+}
+
+pub fn tail_of(word: Str, strip: Str, side: Side) -> Text {
+  match side {
+    :prefix => last_letters(turn(word, side), turn(strip, side))
+    :ending => last_letters(word, strip)
+  }
+}
+
+fn last_letters(word: Str, ending: Str) -> Text {
   var rest = word.strip_suffix(ending) else panic("a bundle's words have its ending")
   var start = rest.size
   for _ in 0..context_letters {
@@ -78,9 +96,9 @@ fn letter_list(letters: Set<Char>) -> Text {
 }
 
 // Returns the shortest conditions that match all of a part's words, and no other word of the group.
-fn SharedGroup.conditions(self, part: Part) -> List<Condition> {
-  ending = ending_of(part.changes)
-  if @owners[ending] is :one(_) { return [Condition { text: ending }] }
+fn SharedGroup.conditions(self, part: Part, side: Side) -> List<Condition> {
+  strip = longest_strip(part.changes)
+  if @owners[turn(strip, side)] is :one(_) { return [Condition { text: strip }] }
 
   var letters_before = Map<Text, Set<Char>>()
   for tail in part.tails {
@@ -93,24 +111,24 @@ fn SharedGroup.conditions(self, part: Part) -> List<Condition> {
   conditions = letters_before.map((rest, letters) => {
     listed = letter_list(letters)
     if letters.size == 1 {
-      Condition { text: listed + rest }
+      Condition { text: turn(listed + rest, side) }
     } else {
-      Condition { letters: listed, text: rest }
+      Condition { letters: listed, text: turn(rest, side) }
     }
   })
 
   conditions.sorted_by(condition => (condition.text[..], condition.letters[..]))
 }
 
-pub fn SharedGroup.finish(self) -> Group {
+pub fn SharedGroup.finish(self, kind: Kind) -> Group {
   var rules = List<Rule>()
   for part in @parts {
-    for condition in @conditions(part) {
+    for condition in @conditions(part, kind.side) {
       for change in part.changes {
         rules.push(Rule { strip: change.strip, add: change.add, condition })
       }
     }
   }
 
-  Group(rules)
+  Group(rules, kind)
 }
