@@ -54,7 +54,7 @@ fn choose_stem(list: WordList, base: Str, forms: [SpellingId]) -> SpellingId {
 }
 
 // Words whose stems are spelled alike share an entry, so their forms are pooled.
-fn forms_by_stem(list: WordList) -> List<(SpellingId, List<SpellingId>)> {
+pub fn forms_by_stem(list: WordList) -> List<(SpellingId, List<SpellingId>)> {
   var pooled = Map<SpellingId, List<SpellingId>>()
   for base, forms in list.forms_by_base {
     pooled.get_or_insert(choose_stem(list, base, forms), []).extend(forms)
@@ -71,9 +71,15 @@ fn forms_by_stem(list: WordList) -> List<(SpellingId, List<SpellingId>)> {
   stems
 }
 
-pub fn derive(list: WordList, side: Side = :ending) -> Derivation {
+pub fn derive(list: WordList) -> Derivation { derive_side(list, forms_by_stem(list), :ending) }
+
+pub fn derive_side(
+  list: WordList,
+  listed: [(SpellingId, List<SpellingId>)],
+  side: Side,
+) -> Derivation {
   var stem_counts = Map<Change, Int>(), stems = List<Stem>()
-  for (spelling, forms) in forms_by_stem(list) {
+  for (spelling, forms) in listed {
     var stem = Stem {
       word: list.spelling(spelling),
       spelling,

@@ -2,7 +2,8 @@ import ./samples { list_of }
 
 // Describes each stem, as in "try y>ies".
 fn derived(paradigms: Str, side: Side = :ending) -> List<Text> {
-  derivation = derive(list_of(paradigms), side)
+  list = list_of(paradigms)
+  derivation = derive_side(list, forms_by_stem(list), side)
   derivation.stems.map(stem => {
     changes = stem.inflections.map(each => derivation.changes[each.change])
     stem.word + changes.map(change => " {change.strip}>{change.add}").join("")
