@@ -20,34 +20,32 @@ pub fn possible_saving(bundles: [Bundle]) -> Int {
 
 data Block { changes: List<ChangeId>, stems: List<StemId>, saving: Int }
 
-// Of the stems in a growing block, how many have some change, and on how many it would save.
+// Of the stems in a growing block, how many have some change, and what it would save on them.
 data Tally { stems: Int = 0, saving: Int = 0 }
 
 type Search {
   derivation: read Derivation,
   stems_by_change: List<List<StemId>>,
-  can_save: List<Bool>,  // For each spelling, whether a rule that made it would save an entry.
+  worth: List<u32>,      // For each form, the entries that a rule would still save by making it.
   tallies: List<Tally>,  // For each change. They're all zero between calls of `grow`.
 }
 
-fn Search.new(derivation: Derivation) -> Search {
+fn Search.new(derivation: Derivation, take worth: List<u32>) -> Search {
   var stems_by_change = List.filled(derivation.changes.size, List<StemId>())
-  var can_save = List.filled(derivation.spelling_count, true)
   for id, stem in derivation.stems {
-    can_save[stem.spelling] = false  // It needs its entry to carry its own groups.
     for each in stem.inflections { stems_by_change[each.change].push(id) }
   }
 
   Search {
     derivation,
     stems_by_change,
-    can_save,
+    worth,
     tallies: List.filled(derivation.changes.size, Tally {}),
   }
 }
 
 fn Search.saves(self, stem: StemId, change: ChangeId) -> Bool {
-  @derivation.stems[stem].form_by(change) is some(form) and @can_save[form]
+  @derivation.stems[stem].form_by(change) is some(form) and @worth[form] > 0
 }
 
 // Adds the stem to the tallies if `step` is 1, and takes it out if that's -1.
@@ -55,7 +53,7 @@ fn Search.tally(edit self, stem: StemId, step: Int) {
   for each in @derivation.stems[stem].inflections {
     edit tally = @tallies[each.change]
     tally.stems += step
-    if @can_save[each.form] { tally.saving += step }
+    tally.saving += step * @worth[each.form]
   }
 }
 
@@ -123,7 +121,7 @@ fn Search.take_block(edit self, block: Block) -> Bundle {
     kept.push(@derivation.changes[change])
     for at, stem in block.stems {
       form = @derivation.stems[stem].form_by(change) else panic("a block has no gaps")
-      users[at].saving += Int(replace(edit @can_save[form], false))
+      users[at].saving += replace(edit @worth[form], 0)
     }
   }
 
@@ -137,10 +135,11 @@ data Seed { change: ChangeId, hope: Int }
 
 fn is_more_hopeful(a: Seed, b: Seed) -> Bool { (-a.hope, a.change) < (-b.hope, b.change) }
 
-fn first_seeds(derivation: Derivation) -> Heap<Seed> {
+fn first_seeds(derivation: Derivation, worth: [u32]) -> Heap<Seed> {
   var seeds = List.filled_by(derivation.changes.size, change => Seed { change, hope: 0 })
   for stem in derivation.stems {
-    for each in stem.inflections { seeds[each.change].hope += stem.inflections.size }
+    most = stem.inflections.sum(each => max(Int(worth[each.form]), 1))
+    for each in stem.inflections { seeds[each.change].hope += most }
   }
 
   Heap.of(seeds, is_more_hopeful)
@@ -148,7 +147,17 @@ fn first_seeds(derivation: Derivation) -> Heap<Seed> {
 
 // Returns the bundles, with those that save the most first. No two count the same saved entry.
 pub fn gather(derivation: Derivation) -> List<Bundle> {
-  var search = Search.new(derivation), seeds = first_seeds(derivation), bundles = List<Bundle>()
+  var worth = List.filled(derivation.spelling_count, u32(1))
+
+  // It needs its entry for its own groups.
+  for stem in derivation.stems { worth[stem.spelling] = 0 }
+  gather_by_worth(derivation, worth)
+}
+
+// Does the same, given the entries that it would save to make each form.
+pub fn gather_by_worth(derivation: Derivation, take worth: List<u32>) -> List<Bundle> {
+  var seeds = first_seeds(derivation, worth), bundles = List<Bundle>()
+  var search = Search.new(derivation, worth)
 
   // What the latest block with each change saved. Changes that occur together tend to grow the same
   // block, so once one of them has grown it, the others wait for that block's turn.
