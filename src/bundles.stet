@@ -8,7 +8,13 @@ import ./affixes { Kind }
 import ./changes { Change, ChangeId, Derivation, Stem, StemId }
 
 // A stem that has all of a bundle's changes, and the entries that the bundle saves on it.
-pub data User { word: Text, saving: Int }
+// `combining` of the changes are there for the stem's combination, and count its forms too.
+pub data User { word: Text, saving: Int, combining: Int = 0 }
+
+// What the bundle saves if the stem gets no group at its other side.
+pub fn User.saving_alone(self) -> Int {
+  if @combining > 0 { @combining } else { @saving }
+}
 
 pub data Bundle { kind: Kind = Kind {}, changes: List<Change>, users: List<User> }
 
@@ -121,7 +127,9 @@ fn Search.take_block(edit self, block: Block) -> Bundle {
     kept.push(@derivation.changes[change])
     for at, stem in block.stems {
       form = @derivation.stems[stem].form_by(change) else panic("a block has no gaps")
-      users[at].saving += replace(edit @worth[form], 0)
+      worth = replace(edit @worth[form], 0)
+      users[at].saving += worth
+      users[at].combining += Int(worth > 1)
     }
   }
 

@@ -88,30 +88,68 @@ fn place_by_bundle(bundles: [Bundle], max_groups: Size) -> Planner {
 }
 
 // Gives each cluster the first group with room, and the best go first, whatever their bundles.
-fn place_by_cluster(bundles: [Bundle], max_groups: Size) -> Planner {
+// Returns the clusters by their group's position and their bundle's.
+fn book(
+  bundles: [Bundle],
+  max_groups: Size,
+  split: fn(Bundle) -> List<Cluster>,
+) -> Map<(Size, Size), List<Cluster>> {
   var waiting = List<(Size, Cluster)>()
   for id, bundle in bundles {
-    for cluster in clusters_of(bundle) { waiting.push((id, cluster)) }
+    for cluster in split(bundle) { waiting.push((id, cluster)) }
   }
 
   waiting.sort_by(((_, cluster)) => -cluster.saving)
 
-  // A bundle's clusters have to enter a group together to share their rules, so the room is first
-  // booked in a draft.
-  var draft = Planner {}, booked = Map<(Size, Size), List<Cluster>>()
+  var room = Planner {}, booked = Map<(Size, Size), List<Cluster>>()
   for (id, cluster) in take waiting {
-    at = draft.first_with_room(cluster.tail)
+    at = room.first_with_room(cluster.tail)
     if at == max_groups { continue }
 
-    if at == draft.groups.size { draft.groups.push(SharedGroup.new()) }
-    draft.groups[at].add([], [cluster.tail])
+    if at == room.groups.size { room.groups.push(SharedGroup.new()) }
+    room.groups[at].add([], [cluster.tail])
     booked.get_or_insert((at, id), []).push(cluster)
   }
 
-  var planner = Planner { groups: draft.groups.map(_ => SharedGroup.new()) }
-  for (at, id), clusters in booked { planner.place(at, bundles[id].changes, clusters) }
+  booked
+}
+
+// A bundle's clusters have to enter a group together to share their rules, so the room is booked
+// first.
+fn place_by_cluster(bundles: [Bundle], max_groups: Size) -> Planner {
+  var planner = Planner {}
+  for (at, id), clusters in book(bundles, max_groups, clusters_of) {
+    if at == planner.groups.size { planner.groups.push(SharedGroup.new()) }
+    planner.place(at, bundles[id].changes, clusters)
+  }
 
   planner
+}
+
+// Joins each cluster to the one whose tail it ends with. Otherwise they'd be booked in two groups,
+// though a bundle that's placed whole needs only one.
+fn joined_clusters_of(bundle: Bundle) -> List<Cluster> {
+  clusters = clusters_of(bundle)
+  tails = Set.of(clusters.map(cluster => cluster.tail))
+  var by_tail = Map<Text, List<User>>()
+  for cluster in clusters {
+    shortest = sharing.suffixes(cluster.tail).first_where(suffix => tails.has(suffix))
+      else panic("a tail ends with itself")
+    by_tail.get_or_insert(shortest, []).extend(cluster.users)
+  }
+
+  by_tail.map((tail, users) => Cluster { tail, users, saving: total_saving(users) })
+}
+
+// Estimates which users each group would serve, if these bundles were packed as tightly as can be.
+pub fn draft(bundles: [Bundle], max_groups: Size) -> List<List<User>> {
+  var groups = List<List<User>>()
+  for (at, _), clusters in book(bundles, max_groups, joined_clusters_of) {
+    if at == groups.size { groups.push([]) }
+    for cluster in clusters { groups[at].extend(cluster.users) }
+  }
+
+  groups
 }
 
 // The bundles are all of one kind. Splitting them takes more rules, so it's only done if that saves

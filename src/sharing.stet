@@ -48,7 +48,7 @@ fn last_letters(word: Str, ending: Str) -> Text {
 }
 
 // Returns each way that the text ends, from "" to all of it.
-fn suffixes(text: Str) -> List<Str> {
+pub fn suffixes(text: Str) -> List<Str> {
   var found = List<Str>()
   for at in reverse 0..=text.size {
     if text.is_boundary(at) { found.push(text[at..]) }
