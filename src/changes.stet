@@ -108,23 +108,39 @@ pub fn derive_side(
 
 fn Stem.spellings(self) -> List<SpellingId> { @inflections.map(each => each.form) + [@spelling] }
 
-// Leaves out each stem that the others can spell along with all of its forms, as a verb can a
-// participle that's also listed as a base word. Those with the fewest forms go first.
-pub fn Derivation.without_needless_stems(self) -> Derivation {
-  var sources = List.filled(@spelling_count, 0)  // How many stems give each spelling.
-  for stem in @stems {
-    for spelling in stem.spellings() { sources[spelling] += 1 }
+// Finds each stem that the others can spell along with all of its forms, as a verb can a participle
+// that's also listed as a base word. Those with the fewest forms go first.
+pub fn find_needless(
+  stem_count: Size,
+  spelling_count: Size,
+  spellings_of: fn(StemId) -> List<SpellingId>,
+) -> Set<StemId> {
+  var sources = List.filled(spelling_count, 0)  // How many stems give each spelling.
+  var sizes = List<Size>()
+  for id in 0..stem_count {
+    spellings = spellings_of(id)
+    sizes.push(spellings.size)
+    for spelling in spellings { sources[spelling] += 1 }
   }
 
-  var needless = Set<SpellingId>()
-  for id in List.filled_by(@stems.size, id => id).sorted_by(id => @stems[id].inflections.size) {
-    spellings = @stems[id].spellings()
+  var needless = Set<StemId>()
+  for id in List.filled_by(stem_count, id => id).sorted_by(id => sizes[id]) {
+    spellings = spellings_of(id)
     if spellings.all(spelling => sources[spelling] > 1) {
-      needless.add(@stems[id].spelling)
+      needless.add(id)
       for spelling in spellings { sources[spelling] -= 1 }
     }
   }
 
-  stems = @stems.filter(stem => not needless.has(stem.spelling))
+  needless
+}
+
+pub fn Derivation.without_needless_stems(self) -> Derivation {
+  needless = find_needless(@stems.size, @spelling_count, id => @stems[id].spellings())
+  var stems = List<Stem>()
+  for id, stem in @stems {
+    if not needless.has(id) { stems.push(stem) }
+  }
+
   Derivation { changes: @changes, stems, spelling_count: @spelling_count }
 }

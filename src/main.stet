@@ -5,12 +5,12 @@ import system
 import ./affixes { Dictionary }
 import ./hunspell
 import ./hunspell_reader
-import ./remodel { remodel }
+import ./remodel { remodel, remodel_with_prefixes }
 import ./report { report }
 import ./saving { Destination }
 import ./word_list { WordList }
 
-// Remodels a full list of word forms as a Hunspell dictionary with shared ending rules.
+// Remodels a full list of word forms as a Hunspell dictionary with shared rules.
 type Command =
   | build(list: cli.File, BuildOptions)   // write the dictionary and its rules
   | expand(aff: cli.File, dic: cli.File)  // print every spelling that the two files give
@@ -19,6 +19,7 @@ data BuildOptions {
   out: cli.File,                                 // the folder to write them in
   name: Name = "words",                          // call them NAME.aff and NAME.dic
   max_groups: GroupLimit = hunspell.max_groups,  // the most rule groups that the checker allows
+  prefixes: Bool,                                // also make rules for the beginnings of words
 }
 
 type Name = Text
@@ -119,6 +120,13 @@ fn build(file: cli.File, options: BuildOptions) {
       and every spelling: Text { saved.spells(spelling) == list.approved.has(spelling) }
   }
 
+  // They never have more entries than they would without prefixes.
+  claim before Destination.save(_, files) {
+    last read_list(file) returned list
+      and last hunspell_reader.read(files) returned saved
+      and saved.entries.size <= remodel(list, options.max_groups).entries.size
+  }
+
   // Nothing is saved to a place that wasn't first found to be clear of the list.
   claim before Destination.save(place, _) {
     last Destination.would_overwrite(place, file.path()) returned false
@@ -129,7 +137,7 @@ fn build(file: cli.File, options: BuildOptions) {
     last read_list(file) returned list
       and last Destination.save(_, files) returned _
       and last write_checked(dictionary) returned files
-      and io.printed() == report(list, dictionary, options.max_groups).bytes
+      and io.printed() == report(list, dictionary, options.max_groups, options.prefixes).bytes
   }
 
   list = read_list(file)
@@ -139,9 +147,16 @@ fn build(file: cli.File, options: BuildOptions) {
     fail Failure { trouble: :cannot_start, message: "the output would overwrite {file.text()}" }
   }
 
-  dictionary = remodel(list, options.max_groups)
+  dictionary = if options.prefixes {
+    remodel_with_prefixes(list, options.max_groups)
+  } else {
+    remodel(list, options.max_groups)
+  }
+
   destination.save(write_checked(dictionary)) catch e { fail not_saved(e) }
-  io.write_stdout(report(list, dictionary, options.max_groups)) catch e { fail not_printed(e) }
+  io.write_stdout(report(list, dictionary, options.max_groups, options.prefixes)) catch e {
+    fail not_printed(e)
+  }
 }
 
 fn not_saved(error: io.Error) -> Failure {

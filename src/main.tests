@@ -184,6 +184,85 @@ test "the report agrees with the list and the files" (seed: u32, limit: SmallLim
   })
 }
 
+// Turns paradigms such as "go goes; cat cats" into a list. The first word of each is its base.
+fn list_text(paradigms: Str) -> Text {
+  lines = paradigms.split(';').list().flat_map(paradigm => {
+    forms = paradigm.words().list()
+    forms.map(form => "{forms[0]}\t{form}\n")
+  })
+
+  lines.join("")
+}
+
+const czech = "dělat dělám děláš nedělat nedělám neděláš; volat volám voláš nevolat nevolám nevoláš"
+
+test "with prefixes, a word and all of its combined forms take one entry" with scenarios {
+  stdout = """
+    Approved spellings         12
+    Entries                     2
+      stems with groups         2
+      kept whole                0
+    Entries saved              10
+    Groups                      2
+      of prefixes               1
+      allowed              65,000
+    Rules                       3
+    Unapproved base words       0
+    Labels lost                 0
+
+    """
+
+  with_tool(() => {
+    write_file("list", list_text(czech))
+    expect run_command("build list -o out --prefixes") == CommandResult { stdout }
+    expect saved_pair()
+      == (
+        "SET UTF-8\nFLAG num\n\nSFX 1 Y 2\nSFX 1 at ám at\nSFX 1 at áš at\n\nPFX 2 Y 1\nPFX 2 0 ne .\n",
+        "2\ndělat/1,2\nvolat/1,2\n",
+      )
+  })
+}
+
+// Builds with prefixes, checks what the files expand to, and returns the figures of the report.
+fn figures_with_prefixes(paradigms: Str, options: Str = "") -> Text {
+  write_file("list", list_text(paradigms))
+  built = run_command("build list -o out --prefixes {options}")
+  expect built.exit_code == 0
+  expect run_command("expand out/words.aff out/words.dic").stdout
+    == different(paradigms.replace(";", "").words().map(word => "{word}\n")).join("")
+
+  built.stdout.lines().map(row => cells(row)[1]).join(" ")
+}
+
+test "a prefix may go with only some of the endings" with scenarios {
+  adjectives = "mladý mladá mladší nemladý nemladá; starý stará starší nestarý nestará"
+  with_tool(() => {
+    expect figures_with_prefixes(adjectives) == "10 2 2 0 8 3 1 65,000 3 0 0"
+  })
+}
+
+test "a prefix that never acts alone, or that one word has, makes no rule" with scenarios {
+  german = "machen macht gemacht; sagen sagt gesagt; gut ungut"
+  with_tool(() => {
+    expect figures_with_prefixes(german) == "8 6 2 4 2 1 0 65,000 1 0 0"
+  })
+}
+
+test "a prefix takes the only group if it saves more than an ending" with scenarios {
+  mixed = "bád bhád; bó bhó; bean bhean; cat cats; dog dogs"
+  with_tool(() => {
+    expect figures_with_prefixes(mixed, "--max-groups 1") == "10 7 3 4 3 1 1 1 1 0 0"
+  })
+}
+
+test "without the option, prefixed forms stay whole" with scenarios {
+  with_tool(() => {
+    write_file("list", list_text("bád bhád; bó bhó"))
+    expect not run_command("build list -o out").stdout.contains("prefixes")
+    expect saved_pair() == ("SET UTF-8\nFLAG num\n", "4\nbhád\nbhó\nbád\nbó\n")
+  })
+}
+
 test "build refuses a bad list or bad options, and writes nothing" with scenarios {
   with_tool(() => {
     write_file("bad", "a\n\nb\t\n")

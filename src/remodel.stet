@@ -4,6 +4,7 @@ import ./assembly { Plan }
 import ./bundles
 import ./changes
 import ./grouping
+import ./prefixing
 import ./word_list { WordList }
 
 fn search(list: WordList, max_groups: Size) -> Plan {
@@ -25,4 +26,21 @@ pub fn remodel(list: WordList, max_groups: Size) -> Dictionary {
   claim result.groups.size <= max_groups
 
   assembly.assemble(list.approved, search(list, max_groups), max_groups)
+}
+
+pub fn remodel_with_prefixes(list: WordList, max_groups: Size) -> Dictionary {
+  claim every spelling: Text { result.spells(spelling) == list.approved.has(spelling) }
+  claim result.groups.size <= max_groups
+
+  // Prefixes either save entries, or change nothing.
+  claim result.entries.size < remodel(list, max_groups).entries.size
+    or result == remodel(list, max_groups)
+
+  var best = remodel(list, max_groups)
+  for plan in prefixing.plans(list, max_groups) {
+    rival = assembly.assemble(list.approved, plan, max_groups)
+    if rival.entries.size < best.entries.size { best = rival }
+  }
+
+  best
 }

@@ -42,7 +42,12 @@ fn label_rows(list: WordList) -> List<List<Text>> {
 
 const label_columns: List<unicode.Align> = [:left, :right, :left]
 
-pub fn report(list: WordList, dictionary: Dictionary, max_groups: Int) -> Text {
+pub fn report(
+  list: WordList,
+  dictionary: Dictionary,
+  max_groups: Int,
+  with_prefixes: Bool,
+) -> Text {
   // If the list has any label, the report ends with the whole table of them.
   claim if (any label: Text { list.has_label(label) }) {
     result.ends_with(unicode.format_table(label_rows(list), label_columns))
@@ -51,13 +56,20 @@ pub fn report(list: WordList, dictionary: Dictionary, max_groups: Int) -> Text {
   entries = dictionary.entries
   whole = entries.count(entry => entry.groups.is_empty())
   labels = list.forms_by_label
-  figures: List<(Text, Int)> = [
+  var figures: List<(Text, Int)> = [
     ("Approved spellings", list.approved.size),
     ("Entries", entries.size),
     ("  stems with groups", entries.size - whole),
     ("  kept whole", whole),
     ("Entries saved", list.approved.size - entries.size),
     ("Groups", dictionary.groups.size),
+  ]
+
+  if with_prefixes {
+    figures.push(("  of prefixes", dictionary.groups.count(group => group.kind.side is :prefix)))
+  }
+
+  figures += [
     ("  allowed", max_groups),
     ("Rules", dictionary.groups.sum(group => group.rules.size)),
     ("Unapproved base words", list.forms_by_base.count((base, _) => not list.approved.has(base))),
