@@ -29,7 +29,23 @@ fn change_of(stem: Str, form: Str) -> Change? {
   root = shared_start(stem, form)
   if root == "" or stem == form or stem.ends_with("\\") { return none }
 
-  (strip, add) = (stem[root.size..], form[root.size..])
+  if_writable(stem[root.size..], form[root.size..])
+}
+
+fn prefix_change_of(stem: Str, form: Str) -> Change? {
+  if stem == form or stem.ends_with("\\") { return none }
+
+  // The smallest change is the one that strips least.
+  for cut in 0..stem.size {
+    if stem.is_boundary(cut) and form.strip_suffix(stem[cut..]) is some(add) {
+      return if_writable(stem[..cut], add)
+    }
+  }
+
+  none
+}
+
+fn if_writable(strip: Str, add: Str) -> Change? {
   if [strip, add].any(ending => ending == "0" or ending.has(' ') or ending.has('/')) { return none }
   if strip.chars.any(letter => letter is '[' | ']' | '.' | '^' | '\\') { return none }
 
@@ -37,11 +53,11 @@ fn change_of(stem: Str, form: Str) -> Change? {
 }
 
 // Each line is a base word and a form. A change is regular if two stems have it.
-pub fn paradigms(lines: [(Text, Text)]) -> List<Paradigm> {
+fn regular_by(lines: [(Text, Text)], find_change: fn(Str, Str) -> Change?) -> List<Paradigm> {
   var by_stem = Map<Text, Map<Change, Text>>()
   for (base, form) in lines {
     stem = stem_of(lines, base)
-    if change_of(stem, form) is some(change) { by_stem.get_or_insert(stem, Map())[change] = form }
+    if find_change(stem, form) is some(change) { by_stem.get_or_insert(stem, Map())[change] = form }
   }
 
   var found = List<Paradigm>()
@@ -52,6 +68,48 @@ pub fn paradigms(lines: [(Text, Text)]) -> List<Paradigm> {
   }
 
   found
+}
+
+pub fn paradigms(lines: [(Text, Text)]) -> List<Paradigm> { regular_by(lines, change_of) }
+
+pub fn prefix_paradigms(lines: [(Text, Text)]) -> List<Paradigm> {
+  regular_by(lines, prefix_change_of)
+}
+
+// A stem and its regular forms. `combined` has, for each prefix, the form that it makes with each
+// ending that it goes with.
+pub data Word {
+  stem: Text,
+  prefixes: Map<Change, Text> = Map(),
+  endings: Map<Change, Text> = Map(),
+  combined: Map<Change, Map<Change, Text>> = Map(),
+}
+
+pub fn words(lines: [(Text, Text)]) -> List<Word> {
+  var found = Map<Text, Word>()
+  for each in paradigms(lines) {
+    found[each.stem] = Word { stem: each.stem, endings: each.forms }
+  }
+
+  for each in prefix_paradigms(lines) {
+    edit word = found.get_or_insert(each.stem, Word { stem: each.stem })
+    word.prefixes = each.forms
+    for prefix, _ in each.forms {
+      var forms = Map<Change, Text>()
+      for ending, inflected in word.endings {
+        root = inflected.strip_prefix(prefix.0) else continue
+        form = prefix.1 + root
+        if root != ""
+            and lines.any(line => line.1 == form and stem_of(lines, line.0) == each.stem) {
+          forms[ending] = form
+        }
+      }
+
+      word.combined[prefix] = forms
+    }
+  }
+
+  found.values()
 }
 
 // Every spelling that these words could give, if they were the entries and had any groups.

@@ -2,7 +2,7 @@ import random
 import ./hunspell { Files }
 import ./hunspell_reader
 import ./model
-import ./samples { language, language_with_participles, list_from, list_of }
+import ./samples { language, language_with_participles, language_with_prefixes, list_from, list_of }
 
 fn files_for(paradigms: Str, max_groups: Size) -> Files {
   hunspell.write(remodel(list_of(paradigms), max_groups))
@@ -65,6 +65,7 @@ test "the best bundle gives up an ending on which another saves more" {
 
 // A plain expander, written from Hunspell's manual. It calls nothing of the program's.
 fn model_rule(fields: [Str], word: Str) -> Text? {
+  is_prefix = fields[0] == "PFX"
   (strip, add) =
     (if fields[2] == "0" { "" } else { fields[2] }, if fields[3] == "0" { "" } else { fields[3] })
   var places = List<List<Char>>(), is_inside = false
@@ -80,28 +81,32 @@ fn model_rule(fields: [Str], word: Str) -> Text? {
 
   letters = word.char_list()
   if letters.size < places.size or word.size <= strip.size { return none }
+  start = if is_prefix { 0 } else { letters.size - places.size }
   for at, allowed in places {
-    if allowed != ['.'] and not allowed.has(letters[letters.size - places.size + at]) {
-      return none
-    }
+    if allowed != ['.'] and not allowed.has(letters[start + at]) { return none }
   }
 
   // Some checkers strip without looking, so the condition has to see to this.
-  expect word.ends_with(strip)
-  word[..word.size - strip.size] + add
+  expect if is_prefix { word.starts_with(strip) } else { word.ends_with(strip) }
+  if is_prefix { add + word[strip.size..] } else { word[..word.size - strip.size] + add }
 }
 
 fn model_expand(files: Files) -> Set<Text> {
-  rules = files.aff.lines().map(line => line.split(' ').list()).filter(fields => fields.size == 5)
+  lines = files.aff.lines().map(line => line.split(' ').list())
+  marked_y = lines.filter(fields => fields.size == 4 and fields[2] == "Y").map(fields => fields[1])
   var spellings = Set<Text>()
   for line in files.dic.lines()[1..] {
     hidden = line.replace("\\/", "\t")
     (escaped, flags) = hidden.cut('/')
     word = escaped.replace("\t", "/")
     spellings.add(word)
+    rules = lines.filter(fields => fields.size == 5 and (flags else "").split(',').has(fields[1]))
+    prefixes = rules.filter(fields => fields[0] == "PFX" and marked_y.has(fields[1]))
     for fields in rules {
-      if (flags else "").split(',').has(fields[1]) and model_rule(fields, word) is some(form) {
-        spellings.add(form)
+      form = model_rule(fields, word) else continue
+      spellings.add(form)
+      if fields[0] == "SFX" and marked_y.has(fields[1]) {
+        spellings.extend(prefixes.filter_map(prefix => model_rule(prefix, form)))
       }
     }
   }
@@ -217,4 +222,81 @@ test "repeated lines make no difference" (seed: u32, limit: SmallLimit) {
   }
 
   expect remodel(list_from(lines), limit) == expected
+}
+
+test "with prefixes, the files expand to exactly the listed forms, and are shorter or the same" (
+  seed: u32,
+  limit: SmallLimit,
+) {
+  lines = each(language_with_prefixes(seed), language_with_participles(seed))
+  dictionary = remodel_with_prefixes(list_from(lines), limit)
+  files = hunspell.write(dictionary)
+
+  expect model_expand(files) == Set.of(lines.map(((_, form)) => form))
+  expect files.aff.count(" N ") + files.aff.count(" Y ") <= limit
+  expect hunspell_reader.read(files) == dictionary
+
+  without = hunspell.write(remodel(list_from(lines), limit))
+  expect files.dic.lines().size < without.dic.lines().size or files == without
+}
+
+test "with prefixes, every rule is a regular change" (seed: u32, limit: SmallLimit) {
+  lines = language_with_prefixes(seed)
+  (prefixes, endings) = (model.prefix_paradigms(lines), model.paradigms(lines))
+  for group in remodel_with_prefixes(list_from(lines), limit).groups {
+    for rule in group.rules {
+      regular = if group.kind.side is :prefix { prefixes } else { endings }
+      expect regular.any(paradigm => paradigm.forms.has((rule.strip, rule.add)))
+    }
+  }
+}
+
+test "with groups to spare, a word whose prefixes go with the same endings takes one entry" (
+  seed: u32,
+) {
+  lines = language_with_prefixes(seed)
+  words = model.words(lines)
+  entries = remodel_with_prefixes(list_from(lines), hunspell.max_groups).entries
+  for word in words {
+    // Whatever its prefixes go with, the forms that take just one change are saved.
+    var saved = word.prefixes.values() + word.endings.values()
+    if Set.of(word.combined.map((_, forms) => forms.keys().sorted())).size == 1 {
+      for _, forms in word.combined { saved.extend(forms.values()) }
+    }
+
+    for form in saved {
+      expect words.any(other => other.stem == form) or not entries.any(entry => entry.word == form)
+    }
+  }
+}
+
+test "with groups to spare, the search for prefixes asks only for what it may have" (seed: u32) {
+  list = list_from(language_with_prefixes(seed))
+  for plan in prefixing.plans(list, hunspell.max_groups) {
+    entries = assembly.assemble(list.approved, plan, hunspell.max_groups).entries
+    for request in plan.requests { expect entries.has(request) }
+  }
+}
+
+test "with prefixes, the order of the lines and repeated lines make no difference" (
+  seed: u32,
+  limit: SmallLimit,
+) {
+  var lines = language_with_prefixes(seed), rng = random.new(seed)
+  expected = remodel_with_prefixes(list_from(lines), limit)
+  lines.append(lines.filter(_ => rng.chance(0.3)))
+  rng.shuffle(edit lines)
+  expect remodel_with_prefixes(list_from(lines), limit) == expected
+}
+
+test "a prefixed word needs no entry of its own, even if it's also listed as a base word" {
+  list = list_of("do dos undo undos; tie ties untie unties; undo undos; untie unties")
+  expect hunspell.write(remodel_with_prefixes(list, 9)).dic == "2\ndo/1,2\ntie/1,2\n"
+}
+
+test "a gap in one word's forms costs no other word an entry" {
+  complete = "do dos dod undo undos undod; tie ties tied untie unties untied"
+  gap = each("age ages aged unage unages", "age ages aged unage", "age aged unage unaged")
+  entries = remodel_with_prefixes(list_of("{complete}; {gap}"), 9).entries
+  expect entries.map(entry => entry.word) == ["age", "do", "tie"]
 }

@@ -57,6 +57,31 @@ pub fn language_with_participles(seed: u32) -> List<(Text, Text)> {
   lines
 }
 
+// The same kind of language, whose classes also have prefixes. These go with all of the endings,
+// with some or with none. In half of the languages, some forms are missing.
+pub fn language_with_prefixes(seed: u32) -> List<(Text, Text)> {
+  var rng = random.new(seed), lines = List<(Text, Text)>()
+  letters = if rng.chance(0.7) { plain_letters } else { awkward_letters }
+  share_listed = if rng.chance(0.5) { 1.0 } else { 0.9 }
+  for _ in 0..1 + rng.below(4) {
+    beginnings = List.filled_by(1 + rng.below(4), _ => "{any_word(edit rng, letters, 0, 2).trim()}")
+    endings = List.filled_by(1 + rng.below(5), _ => any_word(edit rng, letters, 0, 2))
+    combining = 1 + rng.below(endings.size)
+    for _ in 0..1 + rng.below(6) {
+      root = any_word(edit rng, letters, 1, 3)
+      for at, beginning in beginnings {
+        for ending in if at == 0 { endings[..] } else { endings[..combining] } {
+          if not rng.chance(share_listed) { continue }
+
+          lines.push((beginnings[0] + root.trim() + endings[0], beginning + root.trim() + ending))
+        }
+      }
+    }
+  }
+
+  lines
+}
+
 pub fn list_from(lines: [(Text, Text)]) -> WordList {
   var list = WordList.new()
   for (base, form) in lines { list.add(Listing { base, form }) }
