@@ -234,6 +234,14 @@ fn figures_with_prefixes(paradigms: Str, options: Str = "") -> Text {
   built.stdout.lines().map(row => cells(row)[1]).join(" ")
 }
 
+test "under a tight limit, a word with a gap gives up its prefix for its endings" with scenarios {
+  with_gap = "{czech}; udělat udělám uděláš neudělat neuděláš"
+  with_tool(() => {
+    expect figures_with_prefixes(with_gap, "--max-groups 2") == "17 5 3 2 12 2 1 2 3 0 0"
+    expect read_file("out/words.dic") == "5\ndělat/1,2\nneudělat\nneuděláš\nudělat/1\nvolat/1,2\n"
+  })
+}
+
 test "a prefix may go with only some of the endings" with scenarios {
   adjectives = "mladý mladá mladší nemladý nemladá; starý stará starší nestarý nestará"
   with_tool(() => {

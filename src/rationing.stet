@@ -85,15 +85,20 @@ fn limits(by_kind: Map<Kind, List<Bundle>>, kept: [Draft], max_groups: Size) -> 
   found
 }
 
-pub fn plan(bundles: [Bundle], max_groups: Size) -> Plan {
+// A plan, and the words whose combinations are expected to save something in it. Like the
+// bundles, the plan counts a combined form once at each side.
+pub data Ration { plan: Plan, combined: Set<Text> }
+
+pub fn ration(bundles: [Bundle], max_groups: Size) -> Ration {
   by_kind = bundles.group_by(bundle => bundle.kind)
   var drafts = List<Draft>()
   for kind, alike in by_kind {
     drafts.append(grouping.draft(alike, max_groups).map(users => Draft { kind, users }))
   }
 
-  var groups = List<Group>(), groups_by_word = Map<Text, List<Size>>()
-  for kind, limit in limits(by_kind, keep_best(drafts, max_groups), max_groups) {
+  kept = keep_best(drafts, max_groups)
+  var groups = List<Group>(), groups_by_word = Map<Text, List<Size>>(), saving = 0
+  for kind, limit in limits(by_kind, kept, max_groups) {
     part = grouping.plan(by_kind[kind], limit)
     for request in part.requests {
       groups_by_word.get_or_insert(request.word, [])
@@ -101,7 +106,11 @@ pub fn plan(bundles: [Bundle], max_groups: Size) -> Plan {
     }
 
     groups.extend(part.groups)
+    saving += part.saving
   }
 
-  Plan { groups, requests: groups_by_word.map((word, asked) => Entry { word, groups: asked }) }
+  requests = groups_by_word.map((word, asked) => Entry { word, groups: asked })
+  with_endings = parts_by_word(kept, :ending)
+  combined = parts_by_word(kept, :prefix).keys().filter(word => with_endings.has(word))
+  Ration { plan: Plan { groups, requests, saving }, combined: Set.of(combined) }
 }

@@ -12,7 +12,7 @@ fn bundle_adding(kind: Kind, add: Str, words: Str, partners: Int = 0) -> Bundle 
 }
 
 fn added(bundles: [Bundle], max_groups: Size) -> List<Text> {
-  plan(bundles, max_groups).groups
+  ration(bundles, max_groups).plan.groups
     .map(group => Set.of(group.rules.map(rule => rule.add)).keys().join(" "))
 }
 

@@ -294,6 +294,13 @@ test "a prefixed word needs no entry of its own, even if it's also listed as a b
   expect hunspell.write(remodel_with_prefixes(list, 9)).dic == "2\ndo/1,2\ntie/1,2\n"
 }
 
+test "with prefixes too, a participle is still a stem if the limit leaves no group for its verb" {
+  derived = "moo mooloo mooloos; boo booloo booloos; mooloo mooloos; booloo booloos"
+  others = ["coo", "goo", "loo", "woo", "zoo"].map(word => "{word} {word}s un{word}").join("; ")
+  expect hunspell.write(remodel_with_prefixes(list_of("{derived}; {others}"), 2)).dic
+    == "9\nboo\nbooloo/1\ncoo/1,2\ngoo/1,2\nloo/1,2\nmoo\nmooloo/1\nwoo/1,2\nzoo/1,2\n"
+}
+
 test "a gap in one word's forms costs no other word an entry" {
   complete = "do dos dod undo undos undod; tie ties tied untie unties untied"
   gap = each("age ages aged unage unages", "age ages aged unage", "age aged unage unaged")
