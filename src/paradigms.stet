@@ -97,7 +97,7 @@ fn choose_endings(worth_by_prefix: [Map<Size, Int>]) -> List<Size> {
   ranked = alike.values().sorted_by(worth => -worth.values().sum())
   var chosen = copy (ranked.first() else return []), best = List<Size>(), best_worth = 0
   for at, worth in ranked {
-    if not chosen.any((ending, _) => worth.has(ending)) { continue }
+    if not worth.any((ending, _) => chosen.has(ending)) { continue }
 
     chosen.retain((ending, _) => worth.has(ending))
     if at > 0 {

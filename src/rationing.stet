@@ -93,7 +93,14 @@ pub fn ration(bundles: [Bundle], max_groups: Size) -> Ration {
   by_kind = bundles.group_by(bundle => bundle.kind)
   var drafts = List<Draft>()
   for kind, alike in by_kind {
-    drafts.append(grouping.draft(alike, max_groups).map(users => Draft { kind, users }))
+    has_enough = bundles.size <= max_groups
+    served = if has_enough {
+      alike.map(bundle => bundle.users)
+    } else {
+      grouping.draft(alike, max_groups)
+    }
+
+    drafts.append(served.map(users => Draft { kind, users }))
   }
 
   kept = keep_best(drafts, max_groups)

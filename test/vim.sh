@@ -8,11 +8,9 @@ if ! vim --version 2> /dev/null | grep -q '+syntax'; then
   exit 0
 fi
 
-awk -v words=500 -f "$(dirname "$0")/language.awk" > list
-cut -f2 list | sort -u > approved
-
-for limit in 1 8 65000; do
-  "$PROGRAM" build list --out . --max-groups $limit > report
+# Takes the options to build the list with.
+try_options() {
+  "$PROGRAM" build list --out . "$@" > report
   vim -u NONE -i NONE -N -es <<'END'
 set encoding=utf-8
 mkspell! words.utf-8.spl words
@@ -21,5 +19,16 @@ spelldump
 write! dump
 quitall!
 END
+  cut -f2 list | sort -u > approved
   grep -v '^#' dump | sort -u | cmp - approved
+}
+
+awk -v words=500 -f "$(dirname "$0")/language.awk" > list
+for limit in 1 8 65000; do try_options --max-groups $limit; done
+
+awk -v words=500 -v slots=12 -v missing=0.02 -f "$(dirname "$0")/czech.awk" > list
+printf 'bád\nbád\tbhád\nbó\nbó\tbhó\nbun\nbun\tmbun\nbrog\nbrog\tmbrog\n' >> list
+for limit in 8 100 65000; do
+  try_options --prefixes --max-groups $limit
+  grep -q '^PFX' words.aff
 done
