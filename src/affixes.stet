@@ -108,6 +108,10 @@ pub spec fn Entry.makes(self, groups: [Group], kind: Kind, word: Str, form: Text
   }
 }
 
+pub spec fn Entry.makes_alone(self, groups: [Group], form: Text) -> Bool {
+  any at in @groups { at < groups.size and groups[at].makes(@word, form) }
+}
+
 // The ending rule goes first, and the prefix rule meets the result.
 pub spec fn Entry.makes_combined(self, groups: [Group], form: Text) -> Bool {
   any inflected: Text {
@@ -117,9 +121,7 @@ pub spec fn Entry.makes_combined(self, groups: [Group], form: Text) -> Bool {
 }
 
 pub spec fn Entry.spells(self, groups: [Group], spelling: Text) -> Bool {
-  @word == spelling
-    or (any at in @groups { at < groups.size and groups[at].makes(@word, spelling) })
-    or @makes_combined(groups, spelling)
+  @word == spelling or @makes_alone(groups, spelling) or @makes_combined(groups, spelling)
 }
 
 // What a dictionary means: it spells each entry's word, and each form that its groups make of it,
@@ -151,15 +153,40 @@ pub fn Group.forms(self, word: Str) -> List<Text> {
   forms
 }
 
-// Returns the forms that a prefix group would be combined with.
-pub fn Entry.combining_forms(self, groups: [Group]) -> List<Text> {
-  claim every form: Text {
-    result.has(form) == @makes(groups, combining_endings, @word, form)
-  }
+// Returns the forms that the entry's groups of this kind make of `word`.
+pub fn Entry.forms(self, groups: [Group], kind: Kind, word: Str) -> List<Text> {
+  claim every form: Text { result.has(form) == @makes(groups, kind, word, form) }
 
   var forms = List<Text>()
   for at in @groups {
-    if groups[at].kind == combining_endings { forms.append(groups[at].forms(@word)) }
+    if groups[at].kind == kind { forms.append(groups[at].forms(word)) }
+  }
+
+  forms
+}
+
+fn Entry.combined_forms(self, groups: [Group]) -> List<Text> {
+  claim every form: Text { result.has(form) == @makes_combined(groups, form) }
+
+  var forms = List<Text>()
+  prefixes = @groups.filter(at => groups[at].kind == combining_prefixes)
+  if prefixes.is_empty() { return forms }
+
+  // This spares looking through the entry's ending groups again for each form.
+  prefixed = Entry { word: @word, groups: prefixes }
+  inflected = @forms(groups, combining_endings, @word)
+  for done, word in inflected {
+    invariant every form: Text {
+      forms.has(form)
+        == any seen in inflected[..done] { @makes(groups, combining_prefixes, seen, form) }
+    }
+
+    made = prefixed.forms(groups, combining_prefixes, word)
+    prove every form: Text {
+      made.has(form) == @makes(groups, combining_prefixes, word, form)
+    }
+
+    forms.append(made)
   }
 
   forms
@@ -170,14 +197,11 @@ pub fn Entry.spellings(self, groups: [Group]) -> List<Text> {
 
   var spellings: List<Text> = [@word]
   for at in @groups { spellings.append(groups[at].forms(@word)) }
-
-  prefixes = @groups.filter(at => groups[at].kind == combining_prefixes)
-  if prefixes.is_empty() { return spellings }
-
-  for inflected in @combining_forms(groups) {
-    for at in prefixes { spellings.append(groups[at].forms(inflected)) }
+  prove every spelling: Text {
+    spellings.has(spelling) == (@word == spelling or @makes_alone(groups, spelling))
   }
 
+  spellings.append(@combined_forms(groups))
   spellings
 }
 

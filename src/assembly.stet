@@ -1,6 +1,6 @@
 // Turns a plan into a dictionary. This is what makes the dictionary exact, whatever the plan says,
 // so the search that makes the plan needs no proof: a bad plan only saves fewer entries.
-import ./affixes { Dictionary, Entry, Group, combining_prefixes }
+import ./affixes { Dictionary, Entry, Group, combining_endings, combining_prefixes }
 
 // The groups, best first, the words that ask for them, and the entries that this should save.
 pub data Plan { groups: List<Group> = [], requests: List<Entry> = [], saving: Int = 0 }
@@ -22,9 +22,15 @@ fn may_receive(word: Str, group: Group, approved: Set<Text>) -> Bool {
 
 // Takes away each prefix group that would make an unapproved form together with an ending group.
 fn without_unsafe_prefixes(take entry: Entry, groups: [Group], approved: Set<Text>) -> Entry {
+  claim result.word == (old entry).word
+  claim every at in result.groups { (old entry).groups.has(at) }
+  claim every form: Text {
+    if result.makes_combined(groups, form) { approved.has(form) }
+  }
+
   if not entry.groups.any(at => groups[at].kind == combining_prefixes) { return entry }
 
-  inflected = entry.combining_forms(groups)
+  inflected = entry.forms(groups, combining_endings, entry.word)
   kept = entry.groups.filter(
     at => groups[at].kind != combining_prefixes
       or inflected.all(form => may_receive(form, groups[at], approved))
@@ -61,6 +67,8 @@ pub fn assemble(approved: Set<Text>, plan: Plan, max_groups: Size) -> Dictionary
 
   spelled = dictionary.expand()
   for spelling in approved {
+    invariant every entry in dictionary.entries { is_safe(entry, dictionary.groups, approved) }
+
     if not spelled.has(spelling) { dictionary.entries.push(Entry { word: spelling }) }
   }
 

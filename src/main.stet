@@ -120,11 +120,13 @@ fn build(file: cli.File, options: BuildOptions) {
       and every spelling: Text { saved.spells(spelling) == list.approved.has(spelling) }
   }
 
-  // They never have more entries than they would without prefixes.
+  // They have fewer entries than they would without prefixes, or else are the same dictionary.
   claim before Destination.save(_, files) {
     last read_list(file) returned list
       and last hunspell_reader.read(files) returned saved
-      and saved.entries.size <= remodel(list, options.max_groups).entries.size
+      and (saved == remodel(list, options.max_groups)
+        or (options.prefixes
+          and saved.entries.size < remodel(list, options.max_groups).entries.size))
   }
 
   // Nothing is saved to a place that wasn't first found to be clear of the list.
