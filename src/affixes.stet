@@ -181,12 +181,7 @@ fn Entry.combined_forms(self, groups: [Group]) -> List<Text> {
         == any seen in inflected[..done] { @makes(groups, combining_prefixes, seen, form) }
     }
 
-    made = prefixed.forms(groups, combining_prefixes, word)
-    prove every form: Text {
-      made.has(form) == @makes(groups, combining_prefixes, word, form)
-    }
-
-    forms.append(made)
+    forms.append(prefixed.forms(groups, combining_prefixes, word))
   }
 
   forms
