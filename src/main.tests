@@ -4,7 +4,7 @@ import server/scenarios {
   CommandResult, check_concurrent, main_host, read_file, run_command, set_disk_fault, write_file,
 }
 import sim
-import ./samples { language }
+import ./samples { language, language_with_prefixes }
 
 fn with_tool(scene: fn()) { scenarios.run(main, autostart: false, scene) }
 
@@ -129,7 +129,13 @@ data Line { base: Text, form: Text, label: Text }
 fn different(texts: [Text]) -> List<Text> { Set.of(texts).keys().sorted() }
 
 // The report's cells, worked out from the list's lines and the two files alone.
-fn expected_report(lines: [Line], aff: Str, dic: Str, limit: Int) -> List<List<Text>> {
+fn expected_report(
+  lines: [Line],
+  aff: Str,
+  dic: Str,
+  limit: Int,
+  with_prefixes: Bool,
+) -> List<List<Text>> {
   forms = different(lines.map(line => line.form))
   bases = different(lines.map(line => line.base))
   lost = different(lines.map(line => line.label)).filter(label => label != "")
@@ -149,6 +155,8 @@ fn expected_report(lines: [Line], aff: Str, dic: Str, limit: Int) -> List<List<T
     ["Labels lost", "{lost.size}"],
   ]
 
+  prefix_groups = aff.lines().count(line => line.starts_with("PFX") and line.count(" ") == 3)
+  if with_prefixes { rows.insert(6, ["of prefixes", "{prefix_groups}"]) }
   if not lost.is_empty() { rows.extend([[], ["Lost label", "Spellings", "Example"]]) }
   for label in lost {
     labeled = different(lines.filter(line => line.label == label).map(line => line.form))
@@ -168,17 +176,19 @@ test "the report agrees with the list and the files" (seed: u32, limit: SmallLim
   var rng = random.new(seed)
   var lines: List<Line> = [Line { base: "a", form: "a", label: "" }]  // An empty list is refused.
   label_count = 1 + rng.below(labels.size)
-  for (base, form) in language(seed) {
+  with_prefixes = each(false, true)
+  for (base, form) in if with_prefixes { language_with_prefixes(seed) } else { language(seed) } {
     lines.push(Line { base, form, label: labels[rng.below(label_count)] })
   }
 
   with_tool(() => {
     write_file("list", lines.map(line => "{line.base}\t{line.form}\t{line.label}\n").join(""))
-    built = run_command("build list -o out --max-groups {limit}")
+    option = if with_prefixes { "--prefixes" } else { "" }
+    built = run_command("build list -o out --max-groups {limit} {option}")
     expect built.exit_code == 0
 
     (some(aff), some(dic)) = saved_pair() else panic("a build that succeeds saves both files")
-    expect built.stdout.lines().map(cells) == expected_report(lines, aff, dic, limit)
+    expect built.stdout.lines().map(cells) == expected_report(lines, aff, dic, limit, with_prefixes)
     expect run_command("expand out/words.aff out/words.dic").stdout
       == different(lines.map(line => line.form)).map(form => "{form}\n").join("")
   })
