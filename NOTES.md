@@ -37,12 +37,15 @@
   has a space or a slash, or what's stripped has one of `[ ] . ^ \`. A word that ends in `\` gets no
   groups.
 - A condition looks at the most that its bundle strips, and at most two letters further in.
-- An entry's Y prefix groups combine with all of its Y ending groups. The ending rule goes first, and
-  the prefix rule and its condition then meet the result. Two prefixes never combine.
-- With groups to spare, a word whose changes are all regular takes one entry, so long as its prefixes
-  all go with the same endings, be that all, some or none. Another word's gaps don't change that.
-- Prefix groups and ending groups compete for the limit by the entries that they save. If prefixes
-  save none, the files are just those that `build` writes without the option.
+- An entry's Y prefix groups combine with all of its Y ending groups. The ending rule goes first,
+  and the prefix rule and its condition then meet the result. Two prefixes never combine.
+- If a form can be made in several ways, it goes by the change that the most words have, and by the
+  ending if that's a tie.
+- With groups to spare, a word whose changes are all regular takes one entry, so long as its
+  prefixes all go with the same endings, be that all, some or none. Another word's gaps don't change
+  that.
+- Prefix groups and ending groups compete for the limit by the entries that they save. Under a tight
+  limit, a word may give up its prefixes to share a group of endings.
 - With `--prefixes`, the report has the row "of prefixes", even if it's 0.
 - `expand` refuses a rule of the wrong kind for its group, and says which line it's on.
 - A list is refused, at its first bad line, for a fourth field, or for a word that's empty, has a

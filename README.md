@@ -1,7 +1,7 @@
 # affixer
 
-Turns an academy's full list of word forms into a Hunspell dictionary of stems and shared ending
-rules, which expands to exactly the approved spellings.
+Turns an academy's full list of word forms into a Hunspell dictionary of stems and shared rules,
+which expands to exactly the approved spellings.
 
     stet build -o tmp/affixer
     tmp/affixer build examples/english.tsv --out tmp/en --name en --max-groups 2
@@ -23,6 +23,34 @@ alone on its line is its own base and form.
 The exit code is 1 for a mistake in an input file, 2 for a wrong option or a file that can't be
 read, and 3 if the output couldn't be written.
 
+## Prefixes
+With `--prefixes`, `build` also makes rules that change a word's beginning, as in bád to bhád.
+
+    tmp/affixer build examples/czech.tsv --out tmp/cs --name cs --prefixes
+
+That list's 22 forms take four entries, such as `mladý/2,3,4`, whose groups are these:
+
+    SFX 2 Y 1
+    SFX 2 ý á ý
+
+    SFX 3 N 1
+    SFX 3 ý ší ý
+
+    PFX 4 Y 1
+    PFX 4 0 ne .
+
+An entry's Y prefix groups combine with its Y ending groups. So this one spells mladý, mladá,
+mladší, nemladý and nemladá, but not nemladší. Groups of both kinds count against `--max-groups`. If
+prefixes save no entries, the files are those that you'd get without the option. `expand` needs no
+option.
+
+There are two limits. Each group also acts alone, so "gemacht" stays whole, since "gemachen" isn't
+approved. And if a word's prefixes go with different endings, some of its combined forms stay whole.
+
+Four million forms of 80,000 words, shaped like Czech and with one in 50 missing, take 45 seconds
+and 0.9 GB with the option, against 20 seconds and 0.6 GB without. Under a limit of 52 groups, they
+take 90 seconds and 0.9 GB.
+
 ## How it works
 1. src/changes.stet derives each form's change of ending, such as y to ies. A change that only one
    word has is irregular, and its form stays whole. A stem that the others can spell is left out.
@@ -30,6 +58,10 @@ read, and 3 if the output couldn't be written.
 3. src/grouping.stet makes groups of the bundles that save the most entries. If there are too few
    groups, bundles share them under conditions such as `[dt]y` (src/sharing.stet).
 4. src/assembly.stet gives a word a group only if it's safe, and lists whole whatever is left.
+
+With `--prefixes`, src/prefixing.stet makes rival plans, and the shortest dictionary wins. For
+those, src/paradigms.stet finds which prefixes and endings go together, src/kinds.stet gathers them
+into Y and N bundles, and src/rationing.stet divides the limit among the kinds.
 
 The search is greedy, so under a tight limit it may miss the best possible choice. Four million
 forms, at 50 to a word, take 20 to 30 seconds and up to 1 GB. At 1,000 to a word, with many gaps,
@@ -39,9 +71,10 @@ they take about four minutes.
 **Proved,** for every list that's accepted:
 - The list is read to its end. The approved spellings are just its lines' forms, byte for byte, and
   the labels are just its lines' third fields, trimmed. Only blank lines are passed over.
-- The dictionary expands to the approved spellings, with none added and none lost. So no word has a
-  group that would make an unapproved form of it.
-- It never has more groups than the limit.
+- The dictionary expands to the approved spellings, with none added and none lost. So no word has
+  groups that would make an unapproved form of it, alone or combined.
+- It never has more groups than the limit, counting both kinds.
+- With `--prefixes`, it has fewer entries than it would without, or else is the same dictionary.
 - Every label of the list has a row in the table of lost labels, with a spelling that had it, and
   no other label has one.
 - A build succeeds only if saving that dictionary did, and it has printed the report that ends with
@@ -61,14 +94,17 @@ saved without those checks, and the checks themselves are only tested.
   expander and Vim's spelling checker. Hunspell itself hasn't been tried.
 - That irregular forms stay whole, and that with groups to spare, there's no entry that the others
   could do without. The tests use a plain model of which forms are regular (src/model.tests).
-- How many entries are saved under a tight limit (src/savings.tests). On small drawn lists with one
-  to three groups, the search is compared with the best choice, and the tests fail if it saves less
-  than it does today:
+- That prefixes save anything: with groups to spare, a word whose changes are all regular takes one
+  entry, if its prefixes all go with the same endings. This uses the same model.
+- How many entries are saved under a tight limit (src/savings.tests, src/prefixing.tests). On small
+  drawn lists with one to three groups, the search is compared with the best choice, and the tests
+  fail if it saves less than it does today:
 
   | The lists | Share of the best, in all | On the worst list |
   |-|-|-|
   | separate classes of words, each with one ending or several | 100% | 100% |
   | overlapping classes, whose words all end alike | 97% to 98% | 57% |
+  | overlapping classes with prefixes, whose words all begin and end alike | 98% to 100% | 80% |
 
 - That the files are saved as they were checked, that the list is never overwritten, even through a
   link, and that a crash, a failing disk or a second run never leaves a dictionary beside another
