@@ -1,11 +1,10 @@
 # Notes
 
 ## Open questions
-- **May a word have a second entry?** We say no. So if its prefixes go with different endings, it
-  gets the best combination that the search finds, and the other combined forms stay whole. Listing
-  the stem twice, or a prefixed form as a stem, could save some of them.
-- **Does a combined form show that a word has a change?** We say no. A word has the prefix ne- only
-  if its stem is listed with ne- alone, so "nedělám" without "nedělat" doesn't make ne- regular.
+- **What if `--letters` needs more than 52 groups?** There are only 52 letters, and the ticket names
+  nothing after z. We take 52 as one more limit, so the search keeps the groups that save the most,
+  and the files stay exact. A higher `--max-groups`, like the default, isn't refused, and the
+  report's row "allowed" then says 52. The alternative is to refuse such a build.
 
 ## Rules that must always hold
 1. The output never spells a word that the academy hasn't approved, not even one that differs by an
@@ -18,6 +17,7 @@
 7. A run that fails or is cut off never harms my list, and never leaves one run's rules beside
    another run's dictionary.
 8. Asking for prefixes never gives me more entries.
+9. `expand` reads whatever `build` writes, with letters or with numbers.
 
 ## Other rules
 - The list has no headings or comments, and base words aren't guessed. Words may be of any length.
@@ -39,6 +39,10 @@
 - A condition looks at the most that its bundle strips, and at most two letters further in.
 - An entry's Y prefix groups combine with all of its Y ending groups. The ending rule goes first,
   and the prefix rule and its condition then meet the result. Two prefixes never combine.
+- A word never has a second entry. So if its prefixes go with different endings, it gets the best
+  combination that the search finds, and the other combined forms stay whole.
+- A combined form alone doesn't show that a word has a change, so "nedělám" without "nedělat"
+  doesn't make ne- regular.
 - If a form can be made in several ways, it goes by the change that the most words have, and by the
   ending if that's a tie.
 - With groups to spare, a word whose changes are all regular takes one entry, so long as its
@@ -48,6 +52,10 @@
   limit, a word may give up its prefixes to share a group of endings.
 - With `--prefixes`, the report has the row "of prefixes", even if it's 0.
 - `expand` refuses a rule of the wrong kind for its group, and says which line it's on.
+- `--letters` changes only the groups' names, given the same limit of 52 or less.
+- `expand` looks for `FLAG num` on the second line alone. Without it, the groups have to be A to Z
+  and then a to z, with none skipped. It refuses a group or a rule that's named any other way, a
+  53rd group, and an entry with anything but its groups' letters after its slash, or with nothing.
 - A list is refused, at its first bad line, for a fourth field, or for a word that's empty, has a
   control character, or that Hunspell would take for a note ("a po:b"). So is a list with no words,
   or with a control character inside a label.
