@@ -4,6 +4,20 @@ import ./affixes { Condition, Dictionary, Entry, Rule, Side }
 // Hunspell numbers its flags from 1 to 65,000.
 pub const max_groups = 65_000
 
+// Without the line FLAG num, a flag is one letter.
+pub const alphabet = "ABCDEFGHIJKLMNOPQRSTUVWXYZabcdefghijklmnopqrstuvwxyz"
+
+// How the groups are named. Hunspell calls a group's name its flag.
+pub type Naming = numbers | letters
+
+// Returns the flag of the group at this position, or none if the letters have run out.
+pub fn Naming.flag(self, at: Size) -> Text? {
+  match self {
+    :numbers => "{at + 1}"
+    :letters => "{Char(try alphabet.get(at))}"
+  }
+}
+
 pub data Files { aff: Text, dic: Text }
 
 // Whether a line of the .dic file can spell this word. Hunspell takes a space, two bytes and a

@@ -1,12 +1,13 @@
 // Reads back the part of Hunspell's format that we write. It refuses the rest, such as compounds,
 // because skipping a line would give the wrong spellings.
 import ./affixes { Condition, Dictionary, Entry, Group, Kind, Rule, Side }
-import ./hunspell { Files }
+import ./hunspell { Files, Naming }
 
 pub table Problem | message: Str {
-  bad_heading     | "expected SET UTF-8, and then FLAG num"
-  bad_group       | "expected the next group, as SFX or PFX, its number, Y or N, and a count"
-  bad_rule        | "expected a rule of this group, as its SFX or PFX, and then NUMBER STRIP ADD CONDITION"
+  bad_heading     | "expected SET UTF-8"
+  bad_group       | "expected the next group, as SFX or PFX, its letter (or number, after FLAG num), Y or N, and a count"
+  out_of_letters  | "expected nothing after the group z, since there are no more letters"
+  bad_rule        | "expected a rule of this group, as its SFX or PFX, and then NAME STRIP ADD CONDITION"
   missing_rules   | "the file ends before this group's last rule"
   bad_count       | "expected the number of entries that follow"
   bad_word        | "expected a word, with no grammatical notes"
@@ -36,10 +37,10 @@ fn read_condition(field: Str, side: Side) -> Condition? {
   condition
 }
 
-fn read_rule(line: Str, flag: Int, side: Side) -> Rule? {
+fn read_rule(line: Str, flag: Str, side: Side) -> Rule? {
   fields = line.split(' ').list()
-  [keyword, number, strip, add, condition] = fields else return none
-  if keyword != hunspell.keyword(side) or number != "{flag}" { return none }
+  [keyword, name, strip, add, condition] = fields else return none
+  if keyword != hunspell.keyword(side) or name != flag { return none }
   if fields.has("") or line.has_controls() { return none }
 
   rule = Rule {
@@ -52,9 +53,9 @@ fn read_rule(line: Str, flag: Int, side: Side) -> Rule? {
 }
 
 // Returns the group's kind, and how many rules it has.
-fn read_group_heading(line: Str, flag: Int) -> (Kind, Int)? {
-  [keyword, number, mark, count] = line.split(' ').list() else return none
-  if number != "{flag}" or mark is not "Y" | "N" { return none }
+fn read_group_heading(line: Str, flag: Str) -> (Kind, Int)? {
+  [keyword, name, mark, count] = line.split(' ').list() else return none
+  if name != flag or mark is not "Y" | "N" { return none }
 
   side = try Side.all.first_where(side => hunspell.keyword(side) == keyword)
   (Kind { side, combines: mark == "Y" }, try count.parse_digits(10))
@@ -64,14 +65,23 @@ fn in_aff(index: Int, problem: Problem) -> Unreadable {
   Unreadable { file: :aff, line_number: index + 1, problem }
 }
 
-fn read_groups(aff: Str) -> List<Group> {
-  lines = aff.lines()
-  ["SET UTF-8", "FLAG num", ..] = lines else fail in_aff(0, :bad_heading)
+// Returns how the groups are named, and how many lines the file's heading has.
+fn read_heading(lines: [Str]) -> (Naming, Int) {
+  match lines {
+    ["SET UTF-8", "FLAG num", ..] => (:numbers, 2)
+    ["SET UTF-8", ..] => (:letters, 1)
+    else => fail in_aff(0, :bad_heading)
+  }
+}
 
-  var groups = List<Group>(), at = 2
+fn read_groups(aff: Str) -> (List<Group>, Naming) {
+  lines = aff.lines()
+  (naming, heading_size) = read_heading(lines)
+
+  var groups = List<Group>(), at = heading_size
   while at < lines.size {
     if not lines[at].is_empty() {
-      flag = groups.size + 1
+      flag = naming.flag(groups.size) else fail in_aff(at, :out_of_letters)
       (kind, count) = read_group_heading(lines[at], flag) else fail in_aff(at, :bad_group)
       if count >= lines.size - at { fail in_aff(at, :missing_rules) }
 
@@ -87,10 +97,25 @@ fn read_groups(aff: Str) -> List<Group> {
     at += 1
   }
 
-  groups
+  (groups, naming)
 }
 
-fn read_entry(line: Str, group_count: Int) -> Entry {
+// Reads what follows an entry's slash, and returns the positions of its groups.
+fn read_flags(field: Str, group_count: Int, naming: Naming) -> List<Size>? {
+  if field.is_empty() { return none }
+
+  var groups = List<Size>()
+  match naming {
+    :numbers => for digits in field.split(',') {
+      groups.push(try Size.of(try digits.parse_digits(10) - 1))
+    }
+    :letters => for letter in field.bytes { groups.push(try hunspell.alphabet.bytes.find(letter)) }
+  }
+
+  if groups.all(at => at < group_count) { groups } else { none }
+}
+
+fn read_entry(line: Str, group_count: Int, naming: Naming) -> Entry {
   slash = line.bytes.find_last('/') else line.size
   has_groups = slash < line.size and not line[..slash].ends_with("\\")
   escaped = if has_groups { line[..slash] } else { line }
@@ -99,19 +124,13 @@ fn read_entry(line: Str, group_count: Int) -> Entry {
     fail Problem.bad_word
   }
 
-  var groups = List<Size>()
-  if has_groups {
-    for digits in line[slash + 1..].split(',') {
-      flag = digits.parse_digits(10) else fail Problem.unknown_group
-      if not 1 <= flag <= group_count { fail Problem.unknown_group }
-      groups.push(flag - 1)
-    }
-  }
+  if not has_groups { return Entry { word } }
 
+  groups = read_flags(line[slash + 1..], group_count, naming) else fail Problem.unknown_group
   Entry { word, groups }
 }
 
-fn read_entries(dic: Str, group_count: Int) -> List<Entry> {
+fn read_entries(dic: Str, group_count: Int, naming: Naming) -> List<Entry> {
   lines = dic.lines()
   if lines.is_empty() or lines[0] != "{lines.size - 1}" {
     fail Unreadable { file: :dic, line_number: 1, problem: :bad_count }
@@ -119,7 +138,7 @@ fn read_entries(dic: Str, group_count: Int) -> List<Entry> {
 
   var entries = List<Entry>()
   for at in 1..lines.size {
-    entry = read_entry(lines[at], group_count) catch problem {
+    entry = read_entry(lines[at], group_count, naming) catch problem {
       fail Unreadable { file: :dic, line_number: at + 1, problem }
     }
 
@@ -130,7 +149,7 @@ fn read_entries(dic: Str, group_count: Int) -> List<Entry> {
 }
 
 pub fn read(files: Files) -> Dictionary {
-  groups = read_groups(files.aff)
-  entries = read_entries(files.dic, groups.size)
+  (groups, naming) = read_groups(files.aff)
+  entries = read_entries(files.dic, groups.size, naming)
   Dictionary { groups, entries }
 }

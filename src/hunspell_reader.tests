@@ -65,6 +65,53 @@ test "a dictionary that's cut short, or isn't for these rules, is refused" {
   expect problem_in(aff, each("1\n\n", "1\na po:noun\n", "1\na/b/1\n")) == (:dic, 2, :bad_word)
 }
 
+const lettered_aff = "SET UTF-8\n\nSFX A N 1\nSFX A 0 s .\n\nPFX B Y 1\nPFX B 0 un .\n"
+const lettered_dic = "2\nkm\\/h\ntie/AB\n"
+
+test "without FLAG num, the groups have letters" {
+  expect read(Files { aff: lettered_aff, dic: lettered_dic }) == Dictionary {
+    groups: [
+      Group([Rule { strip: "", add: "s" }]),
+      Group([Rule { strip: "", add: "un" }], Kind { side: :prefix, combines: true }),
+    ],
+    entries: [Entry { word: "km/h" }, Entry { word: "tie", groups: [0, 1] }],
+  }
+
+  expect read(Files { aff: "SET UTF-8\n", dic: "1\na\n" })
+    == Dictionary { groups: [], entries: [Entry { word: "a" }] }
+}
+
+test "a group or a rule with any name but the next is refused" {
+  name = each("2", "A", "C", "b", "BB", "É")
+  expect problem_in(lettered_aff.replace("B Y", "{name} Y"), lettered_dic) == (:aff, 6, :bad_group)
+  expect problem_in(lettered_aff.replace("B 0", "{name} 0"), lettered_dic) == (:aff, 7, :bad_rule)
+  expect problem_in(aff.replace("1 0", "A 0"), dic) == (:aff, 5, :bad_rule)
+}
+
+test "any other FLAG line is refused, as is one in another place" {
+  expect problem_in(each("SET UTF-8\nFLAG long\n", "SET UTF-8\nFLAG UTF-8\n"), "0\n")
+    == (:aff, 2, :bad_group)
+  expect problem_in("SET UTF-8\n\nFLAG num\n", "0\n") == (:aff, 3, :bad_group)
+  expect problem_in(each("", "FLAG num\nSET UTF-8\n"), "0\n") == (:aff, 1, :bad_heading)
+}
+
+test "z is the last group" {
+  var rules = "SET UTF-8\n"
+  for first in ['A', 'a'] {
+    for at in 0..26 { rules.add("SFX {Char(u8(Int(first) + at))} N 0\n") }
+  }
+
+  expect read(Files { aff: rules, dic: "1\nx/AZaz\n" }).entries[0].groups == [0, 25, 26, 51]
+  expect problem_in(rules + "SFX {each("\{", "A", "53", "AA")} N 0\n", "0\n")
+    == (:aff, 54, :out_of_letters)
+}
+
+test "an entry has only its groups' letters after its slash" {
+  flags = each("C", "a", "AC", "1", "A,B", "A B", "Á", "")
+  expect problem_in(lettered_aff, "2\ncat/A\ndog/{flags}\n") == (:dic, 3, :unknown_group)
+  expect problem_in(aff, "1\ncat/A\n") == (:dic, 2, :unknown_group)
+}
+
 table Awkward | text: Str {
   letter      | "é"
   slash       | "/"
@@ -99,12 +146,17 @@ test "damaged files are read or refused, with no panic" (
   new_byte: u8?,
   in_rules: Bool,
 ) {
-  rules = each(aff, prefix_aff)
-  var bytes = copy (if in_rules { rules } else { dic }).bytes
+  (rules, words) = each((aff, dic), (prefix_aff, dic), (lettered_aff, lettered_dic))
+  var bytes = copy (if in_rules { rules } else { words }).bytes
   at = Int(position) % bytes.size
   if new_byte is some(byte) { bytes[at] = byte } else { bytes.truncate(at) }
 
   damaged = bytes.utf8_lossy()
-  files = if in_rules { Files { aff: damaged, dic } } else { Files { aff: rules, dic: damaged } }
+  files = if in_rules {
+    Files { aff: damaged, dic: words }
+  } else {
+    Files { aff: rules, dic: damaged }
+  }
+
   _ = read(files).expand() catch Unreadable(_) { return }
 }

@@ -63,6 +63,41 @@ test "expand reports a rule of the wrong kind, with its line" with scenarios {
   })
 }
 
+test "expand reads letters, and tells A from a" with scenarios {
+  var aff = "SET UTF-8\n"
+  for at, letter in "ABCDEFGHIJKLMNOPQRSTUVWXYZ".char_list() {
+    aff.add("\nSFX {letter} N 1\nSFX {letter} 0 -{at + 1} .\n")
+  }
+
+  aff.add("\nSFX a Y 1\nSFX a 0 s .\n\nPFX b Y 1\nPFX b 0 un .\n")
+  with_tool(() => {
+    write_file("x.aff", aff)
+    write_file("x.dic", "4\nand\\/or\ncat/a\nkm\\/h/A\nlock/Zab\n")
+    expect run_command("expand x.aff x.dic") == CommandResult {
+      stdout: "and/or\ncat\ncats\nkm/h\nkm/h-1\nlock\nlock-26\nlocks\nunlock\nunlocks\n",
+    }
+  })
+}
+
+test "expand reports a letter that no group has, with its line" with scenarios {
+  with_tool(() => {
+    write_file("x.aff", "SET UTF-8\n\nSFX A N 1\nSFX A 0 s .\n")
+    write_file("x.dic", "2\ncat/A\ndog/a\n")
+    expect run_command("expand x.aff x.dic")
+      == refusal(1, "x.dic:3: the entry names a group that the rules don't have")
+  })
+}
+
+test "expand reports a group that's named the other way, with its line" with scenarios {
+  (heading, name, line) = each(("SET UTF-8", "1", 3), ("SET UTF-8\nFLAG num", "A", 4))
+  with_tool(() => {
+    write_file("x.aff", "{heading}\n\nSFX {name} N 1\nSFX {name} 0 s .\n")
+    write_file("x.dic", "1\ncat/{name}\n")
+    expect run_command("expand x.aff x.dic")
+      == refusal(1, "x.aff:{line}: {hunspell_reader.Problem.bad_group.message}")
+  })
+}
+
 test "expand says which file is wrong, and where" with scenarios {
   with_tool(() => {
     write_file("a.aff", plural_aff)
@@ -70,8 +105,7 @@ test "expand says which file is wrong, and where" with scenarios {
     write_file("latin1.dic", [u8(0xe9)])
     expect run_command("expand a.aff a.dic")
       == refusal(1, "a.dic:2: the entry names a group that the rules don't have")
-    expect run_command("expand a.dic a.aff")
-      == refusal(1, "a.dic:1: expected SET UTF-8, and then FLAG num")
+    expect run_command("expand a.dic a.aff") == refusal(1, "a.dic:1: expected SET UTF-8")
     expect run_command("expand a.aff latin1.dic").exit_code == 1
     expect run_command("expand a.aff b.dic") == refusal(2, "b.dic: no such file or folder")
   })
