@@ -7,8 +7,11 @@ pub const max_groups = 65_000
 // Without the line FLAG num, a flag is one letter.
 pub const alphabet = "ABCDEFGHIJKLMNOPQRSTUVWXYZabcdefghijklmnopqrstuvwxyz"
 
-// How the groups are named. Hunspell calls a group's name its flag.
-pub type Naming = numbers | letters
+// How the groups are named, and what comes between an entry's names. Hunspell calls them flags.
+pub table Naming | max_groups: Size | separator: Str | heading: Str {
+  numbers        | max_groups       | ","            | "SET UTF-8\nFLAG num\n"
+  letters        | alphabet.size    | ""             | "SET UTF-8\n"
+}
 
 // Returns the flag of the group at this position, or none if the letters have run out.
 pub fn Naming.flag(self, at: Size) -> Text? {
@@ -64,27 +67,37 @@ fn condition_field(condition: Condition, side: Side) -> Text {
   }
 }
 
-fn rule_line(flag: Int, rule: Rule, side: Side) -> Text {
+fn rule_line(flag: Str, rule: Rule, side: Side) -> Text {
   (strip, add) = (affix_field(rule.strip), affix_field(rule.add))
   "{keyword(side)} {flag} {strip} {add} {condition_field(rule.condition, side)}\n"
 }
 
-fn entry_line(entry: Entry) -> Text {
+fn entry_line(entry: Entry, flags: [Text], separator: Str) -> Text {
   var line = entry.word.replace("/", "\\/")
-  for at, group in entry.groups { line.add("{if at == 0 { "/" } else { "," }}{group + 1}") }
+  for at, group in entry.groups {
+    line.add("{if at == 0 { "/" } else { separator }}{flags[group]}")
+  }
+
   line + "\n"
 }
 
-pub fn write(dictionary: Dictionary) -> Files {
-  var aff = "SET UTF-8\nFLAG num\n"
+pub fn write(dictionary: Dictionary, naming: Naming = :numbers) -> Files {
+  require dictionary.groups.size <= naming.max_groups
+
+  flags = List.filled_by(
+    dictionary.groups.size,
+    at => naming.flag(at) else panic("each group has a name"),
+  )
+
+  var aff = "{naming.heading}"
   for at, group in dictionary.groups {
     (side, mark) = (group.kind.side, if group.kind.combines { "Y" } else { "N" })
-    aff.add("\n{keyword(side)} {at + 1} {mark} {group.rules.size}\n")
-    for rule in group.rules { aff.add(rule_line(at + 1, rule, side)) }
+    aff.add("\n{keyword(side)} {flags[at]} {mark} {group.rules.size}\n")
+    for rule in group.rules { aff.add(rule_line(flags[at], rule, side)) }
   }
 
   var dic = "{dictionary.entries.size}\n"
-  for entry in dictionary.entries { dic.add(entry_line(entry)) }
+  for entry in dictionary.entries { dic.add(entry_line(entry, flags, naming.separator)) }
 
   Files { aff, dic }
 }

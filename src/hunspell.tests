@@ -47,6 +47,34 @@ test "a dictionary is written in Hunspell's format" {
   expect write(sample()) == Files { aff: sample_aff, dic: sample_dic }
 }
 
+test "with letters, there's no FLAG line, and nothing between an entry's groups" {
+  aff = """
+    SET UTF-8
+
+    SFX A N 2
+    SFX A 0 s [kñ]
+    SFX A y ies [rt]y
+
+    SFX B N 2
+    SFX B 0 ing .
+    SFX B r 0 ar
+
+    PFX C Y 2
+    PFX C 0 ne .
+    PFX C b bh b[aá]
+
+    """
+
+  expect write(sample(), :letters) == Files { aff, dic: "2\nkm\\/h\ntry/AB\n" }
+}
+
+test "the small letters come after Z" {
+  entries: List<Entry> = [Entry { word: "x", groups: [0, 25, 26, 51] }]
+  files = write(Dictionary { groups: List.filled(52, Group([])), entries }, :letters)
+  expect files.dic == "1\nx/AZaz\n"
+  expect files.aff.contains("SFX Z N 0\n\nSFX a N 0\n") and files.aff.ends_with("SFX z N 0\n")
+}
+
 test "words that a .dic file can and can't hold" {
   expect can_list(each("a", "et al.", "EU:n", "km/h", "a\\", "0", "#1", "a b:c"))
   expect not can_list(each("", " a", "a ", "a\tb", "a\rb", "a po:noun", "a é:b", "a /:b"))

@@ -128,7 +128,7 @@ test "any word that can be listed reads back the same" (pieces: List<Awkward>, w
 
   groups: List<Size> = if wants_group and hunspell.can_carry_groups(word) { [0] } else { [] }
   dictionary = Dictionary { groups: [Group([])], entries: [Entry { word, groups }] }
-  expect read(hunspell.write(dictionary)) == dictionary
+  expect read(hunspell.write(dictionary, each(Naming.all))) == dictionary
 }
 
 // Our reader judges a word by `can_list` too, so reading it back can't show this.

@@ -3,7 +3,7 @@ import cli
 import io
 import system
 import ./affixes { Dictionary }
-import ./hunspell
+import ./hunspell { Naming }
 import ./hunspell_reader
 import ./remodel { remodel, remodel_with_prefixes }
 import ./report { report }
@@ -20,6 +20,7 @@ data BuildOptions {
   name: Name = "words",                          // call them NAME.aff and NAME.dic
   max_groups: GroupLimit = hunspell.max_groups,  // the most rule groups that the checker allows
   prefixes: Bool,                                // also make rules for the beginnings of words
+  letters: Bool,                                 // name the groups A to Z and a to z, so 52 at most
 }
 
 type Name = Text
@@ -29,6 +30,13 @@ type GroupLimit = Int where 0 <= it <= hunspell.max_groups
 
 Command is cli.Cli
 BuildOptions is cli.Cli { out as "-o --out FOLDER", name as "--name NAME" }
+
+fn BuildOptions.naming(self) -> Naming {
+  if @letters { :letters } else { :numbers }
+}
+
+// Every group needs a name, so there may be fewer than the checker would allow.
+fn BuildOptions.group_limit(self) -> Size { min(@max_groups, @naming().max_groups) }
 
 claim never uses files except [files.read, Destination.save]
 claim never uses Destination.save except [build]
@@ -103,8 +111,8 @@ fn read_list(file: cli.File) -> WordList {
 }
 
 // The proofs are about the Dictionary, so this checks that the files say just the same.
-fn write_checked(dictionary: Dictionary) -> hunspell.Files {
-  files = hunspell.write(dictionary)
+fn write_checked(dictionary: Dictionary, naming: Naming) -> hunspell.Files {
+  files = hunspell.write(dictionary, naming)
   read_back = hunspell_reader.read(files) catch _ { panic("the new files can't be read back") }
   if read_back != dictionary { panic("the new files don't say what was meant") }
 
@@ -124,9 +132,9 @@ fn build(file: cli.File, options: BuildOptions) {
   claim before Destination.save(_, files) {
     last read_list(file) returned list
       and last hunspell_reader.read(files) returned saved
-      and (saved == remodel(list, options.max_groups)
+      and (saved == remodel(list, options.group_limit())
         or (options.prefixes
-          and saved.entries.size < remodel(list, options.max_groups).entries.size))
+          and saved.entries.size < remodel(list, options.group_limit()).entries.size))
   }
 
   // Nothing is saved to a place that wasn't first found to be clear of the list.
@@ -138,8 +146,8 @@ fn build(file: cli.File, options: BuildOptions) {
   claim if succeeds {
     last read_list(file) returned list
       and last Destination.save(_, files) returned _
-      and last write_checked(dictionary) returned files
-      and io.printed() == report(list, dictionary, options.max_groups, options.prefixes).bytes
+      and last write_checked(dictionary, options.naming()) returned files
+      and io.printed() == report(list, dictionary, options.group_limit(), options.prefixes).bytes
   }
 
   list = read_list(file)
@@ -149,16 +157,15 @@ fn build(file: cli.File, options: BuildOptions) {
     fail Failure { trouble: :cannot_start, message: "the output would overwrite {file.text()}" }
   }
 
+  limit = options.group_limit()
   dictionary = if options.prefixes {
-    remodel_with_prefixes(list, options.max_groups)
+    remodel_with_prefixes(list, limit)
   } else {
-    remodel(list, options.max_groups)
+    remodel(list, limit)
   }
 
-  destination.save(write_checked(dictionary)) catch e { fail not_saved(e) }
-  io.write_stdout(report(list, dictionary, options.max_groups, options.prefixes)) catch e {
-    fail not_printed(e)
-  }
+  destination.save(write_checked(dictionary, options.naming())) catch e { fail not_saved(e) }
+  io.write_stdout(report(list, dictionary, limit, options.prefixes)) catch e { fail not_printed(e) }
 }
 
 fn not_saved(error: io.Error) -> Failure {

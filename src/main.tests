@@ -286,8 +286,9 @@ test "under a tight limit, a word with a gap gives up its prefix for its endings
   })
 }
 
+const adjectives = "mladý mladá mladší nemladý nemladá; starý stará starší nestarý nestará"
+
 test "a prefix may go with only some of the endings" with scenarios {
-  adjectives = "mladý mladá mladší nemladý nemladá; starý stará starší nestarý nestará"
   with_tool(() => {
     expect figures_with_prefixes(adjectives) == "10 2 2 0 8 3 1 65,000 3 0 0"
   })
@@ -312,6 +313,103 @@ test "without the option, prefixed forms stay whole" with scenarios {
     write_file("list", list_text("bád bhád; bó bhó"))
     expect not run_command("build list -o out").stdout.contains("prefixes")
     expect saved_pair() == ("SET UTF-8\nFLAG num\n", "4\nbhád\nbhó\nbád\nbó\n")
+  })
+}
+
+test "with letters, build writes rules that serve another dictionary too" with scenarios {
+  stdout = """
+    Approved spellings      6
+    Entries                 4
+      stems with groups     2
+      kept whole            2
+    Entries saved           2
+    Groups                  1
+      allowed              26
+    Rules                   1
+    Unapproved base words   0
+    Labels lost             0
+
+    """
+
+  with_tool(() => {
+    write_file("list", list_text("cat cats; dog dogs; mouse mice"))
+    write_file("mine.dic", "2\nbird/A\nfish\n")
+    expect run_command("build list -o out --letters --max-groups 26") == CommandResult { stdout }
+    expect saved_pair()
+      == ("SET UTF-8\n\nSFX A N 1\nSFX A 0 s .\n", "4\ncat/A\ndog/A\nmice\nmouse\n")
+    expect run_command("expand out/words.aff mine.dic")
+      == CommandResult { stdout: "bird\nbirds\nfish\n" }
+  })
+}
+
+test "prefix groups have letters too" with scenarios {
+  with_tool(() => {
+    expect figures_with_prefixes(adjectives, "--letters --max-groups 26")
+      == "10 2 2 0 8 3 1 26 3 0 0"
+    expect read_file("out/words.dic") == "2\nmladý/ABC\nstarý/ABC\n"
+  })
+}
+
+// Each class has two words and an ending of its own. They all end alike, so no group can be shared.
+fn separate_classes(count: Size) -> Text {
+  List
+    .filled_by(count, class => "a{class}oo a{class}oox{class}; b{class}oo b{class}oox{class}")
+    .join("; ")
+}
+
+test "when the letters run out, the forms that are left stay whole" with scenarios {
+  count = each(51, 52, 53, 60)
+  (option, allowed) =
+    each(("", 52), ("--max-groups 53", 52), ("--max-groups 52", 52), ("--max-groups 51", 51))
+  groups = min(count, allowed)
+  (stems, whole) = (2 * groups, 4 * (count - groups))
+  with_tool(() => {
+    expect figures_with_prefixes(separate_classes(count), "--letters {option}")
+      == "{4 * count} {stems + whole} {stems} {whole} {stems} {groups} 0 {allowed} {groups} 0 0"
+  })
+}
+
+// Renames the groups of two files by hand.
+fn with_letters(aff: Str, dic: Str) -> (Text?, Text?) {
+  var rules = "SET UTF-8\n", entries = ""
+  for line in aff.lines()[2..] {
+    var fields = line.split(' ').map(field => "{field}")
+    if fields.size > 1 { fields[1] = letter_for(fields[1]) }
+    rules.add("{fields.join(" ")}\n")
+  }
+
+  for line in dic.lines() {
+    hidden = line.replace("\\/", "\t")
+    (word, numbers) = hidden.cut('/')
+    entries.add(word.replace("\t", "\\/"))
+    if numbers is some(listed) { entries.add("/{listed.split(',').map(letter_for).join("")}") }
+    entries.add("\n")
+  }
+
+  (rules, entries)
+}
+
+fn letter_for(digits: Str) -> Text {
+  number = digits.to_int() else panic("a group has a number")
+  "{Char(u8(if number <= 26 { Int('A') + number - 1 } else { Int('a') + number - 27 }))}"
+}
+
+type AnyLimit = Int where 0 <= it <= 70
+
+test "letters change only the names, under a limit of 52 at most" (seed: u32, limit: AnyLimit)
+    with scenarios {
+  option = each("", "--prefixes")
+  lines = language_with_prefixes(seed).map(((base, form)) => "{base}\t{form}\n")
+  with_tool(() => {
+    write_file("list", lines.join("") + list_text(separate_classes(1 + Int(seed) % 60)))
+    numbered = run_command("build list -o out --max-groups {min(limit, 52)} {option}")
+    expanded = run_command("expand out/words.aff out/words.dic")
+    expect numbered.exit_code == 0 and expanded.exit_code == 0
+
+    (some(aff), some(dic)) = saved_pair() else panic("a build that succeeds saves both files")
+    expect run_command("build list -o out --letters --max-groups {limit} {option}") == numbered
+    expect saved_pair() == with_letters(aff, dic)
+    expect run_command("expand out/words.aff out/words.dic") == expanded
   })
 }
 
