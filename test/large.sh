@@ -15,3 +15,10 @@ for limit in 52 65000; do
   entries=$(head -n 1 out/words.dic)
   test "$entries" -le 30000 || { echo "$entries entries under a limit of $limit"; exit 1; }
 done
+
+# The list could use more groups than there are letters.
+test "$(grep -c '^SFX [0-9]* N [0-9]*$' out/words.aff)" -gt 52
+"$PROGRAM" build list --out out --letters > report
+"$PROGRAM" expand out/words.aff out/words.dic | cmp - approved
+test "$(grep -c '^SFX [A-Za-z] N [0-9]*$' out/words.aff)" -eq 52
+test "$(head -n 1 out/words.dic)" -le 30000

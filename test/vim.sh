@@ -32,3 +32,9 @@ for limit in 8 100 65000; do
   try_options --prefixes --max-groups $limit
   grep -q '^PFX' words.aff
 done
+
+# These use every letter.
+for option in "" --prefixes; do
+  try_options --letters $option
+  grep -q '^[PS]FX z ' words.aff
+done
