@@ -15,6 +15,16 @@ pub table Naming | max_groups: Size | separator: Str | heading: Str {
 
 // Returns the flag of the group at this position, or none if the letters have run out.
 pub fn Naming.flag(self, at: Size) -> Text? {
+  // Every group within the limit has a flag.
+  claim if at < @max_groups { result is not none }
+
+  // The letters go from A to Z and then from a to z, so no two groups have the same one.
+  claim if self is :letters and result is some(flag) {
+    at < 52
+      and flag.size == 1
+      and Int(flag[0]) == if at < 26 { Int('A') + at } else { Int('a') + at - 26 }
+  }
+
   match self {
     :numbers => "{at + 1}"
     :letters => "{Char(try alphabet.get(at))}"
@@ -82,7 +92,7 @@ fn entry_line(entry: Entry, flags: [Text], separator: Str) -> Text {
 }
 
 pub fn write(dictionary: Dictionary, naming: Naming = :numbers) -> Files {
-  require dictionary.groups.size <= naming.max_groups
+  proved require dictionary.groups.size <= naming.max_groups
 
   flags = List.filled_by(
     dictionary.groups.size,

@@ -36,7 +36,11 @@ fn BuildOptions.naming(self) -> Naming {
 }
 
 // Every group needs a name, so there may be fewer than the checker would allow.
-fn BuildOptions.group_limit(self) -> Size { min(@max_groups, @naming().max_groups) }
+fn BuildOptions.group_limit(self) -> Size {
+  claim result == if @letters { min(@max_groups, 52) } else { @max_groups }
+
+  min(@max_groups, @naming().max_groups)
+}
 
 claim never uses files except [files.read, Destination.save]
 claim never uses Destination.save except [build]
@@ -112,6 +116,8 @@ fn read_list(file: cli.File) -> WordList {
 
 // The proofs are about the Dictionary, so this checks that the files say just the same.
 fn write_checked(dictionary: Dictionary, naming: Naming) -> hunspell.Files {
+  proved require dictionary.groups.size <= naming.max_groups
+
   files = hunspell.write(dictionary, naming)
   read_back = hunspell_reader.read(files) catch _ { panic("the new files can't be read back") }
   if read_back != dictionary { panic("the new files don't say what was meant") }
@@ -125,6 +131,7 @@ fn build(file: cli.File, options: BuildOptions) {
     last read_list(file) returned list
       and last hunspell_reader.read(files) returned saved
       and saved.groups.size <= options.max_groups
+      and (not options.letters or saved.groups.size <= 52)
       and every spelling: Text { saved.spells(spelling) == list.approved.has(spelling) }
   }
 
