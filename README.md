@@ -51,6 +51,27 @@ Four million forms of 80,000 words, shaped like Czech and with one in 50 missing
 and 0.9 GB with the option, against 20 seconds and 0.6 GB without. Under a limit of 52 groups, they
 take 90 seconds and 0.9 GB.
 
+## Letters
+With `--letters`, the groups are named A to Z and then a to z, and not by numbers. The rules file
+has no `FLAG num` line, which older checkers don't know.
+
+    tmp/affixer build examples/czech.tsv --out tmp/cs --name cs --prefixes --letters
+
+The entry above is then `mladý/BCD`, and its groups are these:
+
+    SFX B Y 1
+    SFX B ý á ý
+
+    SFX C N 1
+    SFX C ý ší ý
+
+    PFX D Y 1
+    PFX D 0 ne .
+
+There are 52 letters, so the limit is 52 groups, or `--max-groups` if that's lower. The report's row
+"allowed" says which. A list that could use more groups still expands exactly, but may take more
+entries. `expand` needs no option, and reads letters if the rules file has no `FLAG num` line.
+
 ## How it works
 1. src/changes.stet derives each form's change of ending, such as y to ies. A change that only one
    word has is irregular, and its form stays whole. A stem that the others can spell is left out.
@@ -73,7 +94,8 @@ they take about four minutes.
   the labels are just its lines' third fields, trimmed. Only blank lines are passed over.
 - The dictionary expands to the approved spellings, with none added and none lost. So no word has
   groups that would make an unapproved form of it, alone or combined.
-- It never has more groups than the limit, counting both kinds.
+- It never has more groups than the limit, counting both kinds. With `--letters` it has 52 at
+  most, and each has a letter of its own.
 - With `--prefixes`, it has fewer entries than it would without, or else is the same dictionary.
 - Every label of the list has a row in the table of lost labels, with a spelling that had it, and
   no other label has one.
@@ -89,6 +111,8 @@ saved without those checks, and the checks themselves are only tested.
 
 **Only tested:**
 - Which lists are accepted, and splitting the file into lines.
+- That `--letters` changes nothing but the names, under the same limit. The files are compared with
+  numbered ones that the test renames.
 - The report's counts and layout, which are compared with the list and the two files.
 - That conditions and the files mean to a checker what they mean here. The tests use a separate
   expander and Vim's spelling checker. Hunspell itself hasn't been tried.
