@@ -85,8 +85,8 @@ those, src/paradigms.stet finds which prefixes and endings go together, src/kind
 into Y and N bundles, and src/rationing.stet divides the limit among the kinds.
 
 The search is greedy, so under a tight limit it may miss the best possible choice. Four million
-forms, at 50 to a word, take 20 to 30 seconds and up to 1 GB. At 1,000 to a word, with many gaps,
-they take about four minutes.
+forms, at 50 to a word, take 20 to 30 seconds and up to 1 GB, or about 45 seconds under a limit of
+52, as with `--letters`. At 1,000 to a word, with many gaps, they take about four minutes.
 
 ## What's proved, and what isn't
 **Proved,** for every list that's accepted:
@@ -95,7 +95,7 @@ they take about four minutes.
 - The dictionary expands to the approved spellings, with none added and none lost. So no word has
   groups that would make an unapproved form of it, alone or combined.
 - It never has more groups than the limit, counting both kinds. With `--letters` it has 52 at
-  most, and each has a letter of its own.
+  most, so the letters never run out.
 - With `--prefixes`, it has fewer entries than it would without, or else is the same dictionary.
 - Every label of the list has a row in the table of lost labels, with a spelling that had it, and
   no other label has one.
@@ -111,8 +111,8 @@ saved without those checks, and the checks themselves are only tested.
 
 **Only tested:**
 - Which lists are accepted, and splitting the file into lines.
-- That `--letters` changes nothing but the names, under the same limit. The files are compared with
-  numbered ones that the test renames.
+- That `--letters` puts letters in the files, and changes nothing else under the same limit. The
+  files are compared with numbered ones that the test renames.
 - The report's counts and layout, which are compared with the list and the two files.
 - That conditions and the files mean to a checker what they mean here. The tests use a separate
   expander and Vim's spelling checker. Hunspell itself hasn't been tried.
