@@ -89,25 +89,27 @@ forms, at 50 to a word, take 20 to 30 seconds and up to 1 GB, or about 45 second
 52, as with `--letters`. At 1,000 to a word, with many gaps, they take about four minutes.
 
 ## What's proved, and what isn't
-**Proved,** for every list that's accepted:
-- The list is read to its end. The approved spellings are just its lines' forms, byte for byte, and
-  the labels are just its lines' third fields, trimmed. Only blank lines are passed over.
-- The dictionary expands to the approved spellings, with none added and none lost. So no word has
+**Proved,** for every build that succeeds:
+- The list is read to its end, and only blank lines are passed over. The approved spellings are just
+  its lines' forms, byte for byte. The labels are just its lines' third fields, without the plain
+  spaces around them.
+- The dictionary gives exactly the approved spellings, with none added and none lost. So no word has
   groups that would make an unapproved form of it, alone or combined.
-- It never has more groups than the limit, counting both kinds. With `--letters` it has 52 at
-  most, so the letters never run out.
+- It never has more groups than the limit, counting prefix groups and ending groups together. With
+  `--letters` it has 52 at most, so the letters never run out.
 - With `--prefixes`, it has fewer entries than it would without, or else is the same dictionary.
-- Every label of the list has a row in the table of lost labels, with a spelling that had it, and
-  no other label has one.
-- A build succeeds only if saving that dictionary did, and it has printed the report that ends with
-  that table.
+- The table of lost labels has a row for every label of the list, and for no other. Each row's
+  example is a spelling that had that label.
+- Saving the files reported no error, and the whole report was printed, with that table at its end.
 
-These proofs begin with the lines that Stet's library reads from the file. They end with the text
-that's handed over to be saved, and the rows that the library lays out as a table.
+The proofs are about the dictionary and the table as the program holds them in memory. They don't
+cover how either is written out as text, nor show that a build never crashes.
 
-**Checked on every run:** before they're saved, the two files are read back, and have to give the
-dictionary that was meant. None of the output's names may be the list's. It's proved that nothing is
-saved without those checks, and the checks themselves are only tested.
+**Checked on every build,** before anything is saved:
+- The text of the two files, read as `expand` would read it, gives back the same dictionary.
+- Neither file would overwrite the list.
+
+It's proved that nothing is saved without those checks. The checks themselves are only tested.
 
 **Only tested:**
 - Which lists are accepted, and splitting the file into lines.
@@ -122,9 +124,9 @@ saved without those checks, and the checks themselves are only tested.
   entry, if its prefixes all go with the same endings. This uses the same model.
 - How many entries are saved under a tight limit (src/savings.tests, src/prefixing.tests). On small
   drawn lists with one to three groups, the search is compared with the best choice, and the tests
-  fail if it saves less than it does today:
+  fail if it saves less than it does today. This is its share of what the best choice saves:
 
-  | The lists | Share of the best, in all | On the worst list |
+  | The lists | Over all of them | On the worst one |
   |-|-|-|
   | separate classes of words, each with one ending or several | 100% | 100% |
   | overlapping classes, whose words all end alike | 97% to 98% | 57% |
@@ -133,4 +135,5 @@ saved without those checks, and the checks themselves are only tested.
 - That the files are saved as they were checked, that the list is never overwritten, even through a
   link, and that a crash, a failing disk or a second run never leaves a dictionary beside another
   run's rules.
-- That `expand` never mixes the files of two builds.
+- That the `expand` command reads the files and prints their spellings correctly, and never mixes
+  the files of two builds.
