@@ -50,3 +50,64 @@ The documents allow each of these, but they could hurt a user. The worst is firs
 - With `--max-groups 1`, the time grows with the square of the list if each class of words ends in
   two letters of its own. 20,000 such classes took over four minutes, but that needs an alphabet of
   40,000 letters, so it isn't counted as a bug.
+
+## 2027-01-09, a second review, at da915f8
+**No bug was found.** Wherever `expand`'s output was compared with its list, it was exact. Vim's
+wasn't always, which is the first thing for the owner below.
+
+### What was tried
+This review looked where the one above didn't.
+- Real words: the 174,754 in Vim's English dictionary, with guessed base words, under 17 limits,
+  with and without `--prefixes`. A higher limit never took more entries. Vim spelled the five builds
+  that it was given exactly. A separate expander found no needless entry or unused rule in four.
+- Made-up languages shaped like Arabic, Swahili, Turkish and German, and lists of up to four million
+  forms in which many or most forms are missing. Shuffling large lists, repeating lines and using
+  CR LF changed no byte of the files or the report.
+- 33,587 characters, each inside a word, in what a rule adds, in what it strips and in a condition.
+- UTF-16, lone CRs, wrong columns, a million labels and words of 40,000 letters.
+- Odd paths and names, the list as standard input, a limit on file size, closed output, signals,
+  and eight builds with different names into one new folder.
+- For `expand`: CR LF, byte-order marks, huge numbers, swapped files, and rules cut at every byte.
+- Hunspell still isn't on the machine, so it's still untried.
+
+### For the owner to decide
+The documents allow each of these, but they could hurt a user. The worst is first.
+
+1. **With many gaps, an entry's line grows so long that Vim misreads it, and accepts unapproved
+   words.** This list has only plain letters and digits. By default its entries have lines of up to
+   876 bytes, nearly all of it group numbers. Vim's `mkspell` gives no warning, but then lacks 68,573
+   of the 420,166 approved spellings, such as `abtkzimo1`, and accepts 555 unapproved ones, such as
+   `abtkzimo341`. Only entries with lines of about 500 bytes or more went wrong. `expand` is exact,
+   and so is Vim with `--letters`. It isn't counted as a bug, since NOTES.md says that the checker
+   is Hunspell and that others can differ. But its list of Vim's differences lacks this one, and
+   Vim is the only real checker that's been tried. Should a line's length be limited, or should
+   `build` warn?
+
+       import random
+       r = random.Random(1)
+       for w in range(1000):
+           root = ''.join(r.choices('abcdefghijklmnopqrstuvwxyz', k=7))
+           for e in range(600):
+               if e == 0 or r.random() > .3: print(f'{root}at\t{root}{"o%d" % e if e else "at"}')
+
+2. **A list with the wrong columns builds with exit code 0, and replaces the good files.** The lines
+   `cat<TAB>N;SG` and `cats<TAB>N;PL` give a dictionary of just "N;PL" and "N;SG", with "Labels lost
+   0". With the form first and the base word second, "cats" is lost. The only sign is the row
+   "Unapproved base words", which for one such list was 959,031 against 39,334 spellings. Should
+   `build` warn when most base words are unapproved?
+3. **A list that's cut inside its last line approves the fragment.** `city<TAB>cit`, with no newline
+   after it, approves "cit" with no warning. Should a missing last newline get one?
+
+### Smaller things
+- The usual marks of an inflection table are taken as words: `-` for a missing form, and
+  `dreamed/dreamt` for two variants, which approves neither.
+- README.md gives about four minutes for four million forms at 1,000 to a word. With 5,000 words of
+  one class, and one form in five missing, it took six and a half.
+- Every row of the report is padded to the longest label. One label of 2,000 letters among 200,000
+  made a report of 406 MB from a list of 6 MB.
+- Under a tight limit, a few odd words can cost far more entries than they have forms. A list from
+  test/czech.awk (5,000 words, 12 slots, no gaps) took 20,690 entries with `--prefixes --max-groups
+  4`. With 808 more lines, for 40 words whose root was `x.`, it took 35,373. Roots of one ordinary
+  letter didn't do that.
+- Memory grows with the square of what a rule strips. Two words that each lose 40,000 letters took
+  0.8 GB, but no real list has those.
