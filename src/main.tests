@@ -267,6 +267,10 @@ test "with prefixes, a word and all of its combined forms take one entry" with s
   })
 }
 
+fn figures(built: CommandResult) -> Text {
+  built.stdout.lines().map(row => cells(row)[1]).join(" ")
+}
+
 // Builds with prefixes, checks what the files expand to, and returns the figures of the report.
 fn figures_with_prefixes(paradigms: Str, options: Str = "") -> Text {
   write_file("list", list_text(paradigms))
@@ -275,7 +279,7 @@ fn figures_with_prefixes(paradigms: Str, options: Str = "") -> Text {
   expect run_command("expand out/words.aff out/words.dic").stdout
     == different(paradigms.replace(";", "").words().map(word => "{word}\n")).join("")
 
-  built.stdout.lines().map(row => cells(row)[1]).join(" ")
+  figures(built)
 }
 
 test "under a tight limit, a word with a gap gives up its prefix for its endings" with scenarios {
@@ -550,5 +554,37 @@ test "whatever is built while expand is paused, it prints one whole list or noth
     } else {
       expect expanded == refusal(2, "out/words.dic: it was replaced while it was being read")
     }
+  })
+}
+
+// Builds this list, which has to succeed, and returns what the build wrote on standard error.
+fn warnings_for(list: Str, options: Str = "") -> Text {
+  write_file("list.tsv", list)
+  built = run_command("build list.tsv -o out {options}")
+  expect built.exit_code == 0
+  built.stderr
+}
+
+fn long_line_warning(place: Str) -> Text {
+  "affixer: warning: {place}: Vim would misread this line, which has 500 bytes or more\n"
+}
+
+test "build warns of the first line that's too long for Vim, and still writes it" with scenarios {
+  list = "{"a".repeat(499)}\n{"é".repeat(250)}\n{"ž".repeat(260)}\n"
+  with_tool(() => {
+    write_file("list.tsv", list)
+    built = run_command("build list.tsv -o out")
+    expect built.exit_code == 0 and built.stderr == long_line_warning("out/words.dic:3")
+    expect figures(built) == "3 3 0 3 0 0 65,000 0 0 0"
+    expect read_file("out/words.dic") == "3\n{list}"
+  })
+}
+
+test "each file with a long line gets a warning, and the rules come first" with scenarios {
+  ending = "s".repeat(488)  // The rest of its rule takes 10 bytes.
+  with_tool(() => {
+    expect warnings_for(list_text("a a{ending}s; b b{ending}s")) == ""
+    expect warnings_for(list_text("a a{ending}ss; b b{ending}ss; {"c".repeat(500)}"), "--name en")
+      == long_line_warning("out/en.aff:5") + long_line_warning("out/en.dic:4")
   })
 }
