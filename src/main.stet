@@ -125,6 +125,10 @@ fn write_checked(dictionary: Dictionary, naming: Naming) -> hunspell.Files {
   files
 }
 
+spec fn fits_vim(text: Str) -> Bool {
+  every line in text.lines() { line.size <= 499 }
+}
+
 fn build(file: cli.File, options: BuildOptions) {
   // The files that are saved read back as just the list's spellings, within the limit.
   claim before Destination.save(_, files) {
@@ -155,6 +159,15 @@ fn build(file: cli.File, options: BuildOptions) {
       and last Destination.save(_, files) returned _
       and last write_checked(dictionary, options.naming()) returned files
       and io.printed() == report(list, dictionary, options.group_limit(), options.prefixes).bytes
+  }
+
+  // It gives one warning for each thing that's amiss, and writes nothing else on standard error.
+  claim never uses Stderr
+  claim if fails { Log.line never called }
+  claim if succeeds {
+    last Destination.save(_, files) returned _
+      and Log.line.calls.size
+        == [not fits_vim(files.aff), not fits_vim(files.dic)].count(is_amiss => is_amiss)
   }
 
   list = read_list(file)

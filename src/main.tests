@@ -588,3 +588,42 @@ test "each file with a long line gets a warning, and the rules come first" with 
       == long_line_warning("out/en.aff:5") + long_line_warning("out/en.dic:4")
   })
 }
+
+// What a build should warn of, worked out from the two files alone.
+fn expected_warnings(aff: Str, dic: Str) -> Text {
+  var warnings = ""
+  for (name, text) in [("aff", aff), ("dic", dic)] {
+    for at, line in text.split('\n').list() {
+      if line.bytes.size > 499 {
+        warnings.add(long_line_warning("out/words.{name}:{at + 1}"))
+        break
+      }
+    }
+  }
+
+  warnings
+}
+
+fn check_warnings(list: Str, options: Str) {
+  with_tool(() => {
+    warnings = warnings_for(list, options)
+    (some(aff), some(dic)) = saved_pair() else panic("a build that succeeds saves both files")
+    expect warnings == expected_warnings(aff, dic)
+  })
+}
+
+fn lines_text(lines: [(Text, Text)]) -> Text {
+  lines.map(((base, form)) => "{base}\t{form}\n").join("")
+}
+
+// Accents, escaped slashes, groups and conditions decide which of these lines are too long.
+test "lines of about 500 bytes get just the warnings that they should" (seed: u32) with scenarios {
+  var rng = random.new(seed), lines = language_with_prefixes(seed)
+  (beginning, ending) = ("é".repeat(240 + rng.below(10)), "z".repeat(484 + rng.below(8)))
+  for (base, form) in language(seed) {
+    lines.push((beginning + base, beginning + form))
+    if base == form and rng.chance(0.3) { lines.push((base, form + ending)) }
+  }
+
+  check_warnings(lines_text(lines) + "a\n", each("", "--prefixes --letters --max-groups 3"))
+}
