@@ -1,10 +1,7 @@
 # Notes
 
 ## Open questions
-- **What if `--letters` needs more than 52 groups?** There are only 52 letters, and the ticket names
-  nothing after z. We take 52 as one more limit, so the search keeps the groups that save the most,
-  and the files stay exact. A higher `--max-groups`, like the default, isn't refused, and the
-  report's row "allowed" then says 52. The alternative is to refuse such a build.
+None.
 
 ## Rules that must always hold
 1. The output never spells a word that the academy hasn't approved, not even one that differs by an
@@ -18,12 +15,14 @@
    another run's dictionary.
 8. Asking for prefixes never gives me more entries.
 9. `expand` reads whatever `build` writes, with letters or with numbers.
+10. A build that succeeds gives each warning exactly when its rule says so, and otherwise writes
+    nothing on standard error. A warning changes neither the files, the report nor the exit code.
 
 ## Other rules
 - The list has no headings or comments, and base words aren't guessed. Words may be of any length.
 - The checker is Hunspell, with its usual leniency: it accepts "Cat" for "cat". Other readers of the
   files can differ. Vim drops a word that begins with `#`, misreads one with `\/` in it, and takes
-  `*` or `~` in a condition for a pattern.
+  `*` or `~` in a condition for a pattern. Those get no warning, as a line that's too long does.
 - The search counts entries, and not rules. Under a tight limit, it may add many rules to save one.
 - Spellings aren't normalized, so an é that's one character differs from one that's two.
 - The order of the list's lines, repeated lines and blank lines make no difference.

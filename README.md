@@ -23,6 +23,15 @@ alone on its line is its own base and form.
 The exit code is 1 for a mistake in an input file, 2 for a wrong option or a file that can't be
 read, and 3 if the output couldn't be written.
 
+## Warnings
+A build that succeeds may still not be fit to ship. Each warning is one line on standard error that
+begins `affixer: warning: `, and changes neither the files, the report nor the exit code. A build
+gives every one that applies, in this order, and a build that fails gives none.
+
+1. **A file has a line of 500 bytes or more,** not counting the newline. Vim would misread it, and
+   could lose words or accept unapproved ones. Each file gets one warning, the rules first, which
+   names its first such line.
+
 ## Prefixes
 With `--prefixes`, `build` also makes rules that change a word's beginning, as in bád to bhád.
 

@@ -8,6 +8,7 @@ import ./hunspell_reader
 import ./remodel { remodel, remodel_with_prefixes }
 import ./report { report }
 import ./saving { Destination }
+import ./warnings
 import ./word_list { WordList }
 
 // Remodels a full list of word forms as a Hunspell dictionary with shared rules.
@@ -125,10 +126,6 @@ fn write_checked(dictionary: Dictionary, naming: Naming) -> hunspell.Files {
   files
 }
 
-spec fn fits_vim(text: Str) -> Bool {
-  every line in text.lines() { line.size <= 499 }
-}
-
 fn build(file: cli.File, options: BuildOptions) {
   // The files that are saved read back as just the list's spellings, within the limit.
   claim before Destination.save(_, files) {
@@ -167,7 +164,9 @@ fn build(file: cli.File, options: BuildOptions) {
   claim if succeeds {
     last Destination.save(_, files) returned _
       and Log.line.calls.size
-        == [not fits_vim(files.aff), not fits_vim(files.dic)].count(is_amiss => is_amiss)
+        == [not warnings.fits_vim(files.aff), not warnings.fits_vim(files.dic)].count(
+          is_amiss => is_amiss
+        )
   }
 
   list = read_list(file)
@@ -184,8 +183,18 @@ fn build(file: cli.File, options: BuildOptions) {
     remodel(list, limit)
   }
 
-  destination.save(write_checked(dictionary, options.naming())) catch e { fail not_saved(e) }
+  files = write_checked(dictionary, options.naming())
+  destination.save(files) catch e { fail not_saved(e) }
   io.write_stdout(report(list, dictionary, limit, options.prefixes)) catch e { fail not_printed(e) }
+
+  warn(warnings.long_line(destination.aff, files.aff))
+  warn(warnings.long_line(destination.dic, files.dic))
+}
+
+fn warn(warning: Text?) {
+  if warning is some(message) {
+    Log.line("affixer: warning: {system.unquoted_line(message)}")
+  }
 }
 
 fn not_saved(error: io.Error) -> Failure {

@@ -3,7 +3,13 @@
 import io
 import ./hunspell { Files }
 
-pub type Destination { aff: Path, dic: Path, aff_draft: Path, dic_draft: Path, folder: Path }
+pub type Destination {
+  pub readonly aff: Path,
+  pub readonly dic: Path,
+  aff_draft: Path,
+  dic_draft: Path,
+  folder: Path,
+}
 
 pub fn Destination.new(folder: Path, name: Str) -> Destination {
   Destination {

@@ -1,0 +1,16 @@
+// Signs that the files of a build that succeeded may not be fit to ship. Each function returns its
+// warning, or none if it doesn't apply.
+
+// Vim misreads a line of this many bytes or more, not counting its newline.
+const vim_line_limit = 500
+
+pub spec fn fits_vim(text: Str) -> Bool {
+  every line in text.lines() { line.size <= 499 }
+}
+
+pub fn long_line(file: Path, text: Str) -> Text? {
+  claim (result is none) == fits_vim(text)
+
+  at = try text.lines().find_where(line => line.size >= vim_line_limit)
+  "{file.display()}:{at + 1}: Vim would misread this line, which has {vim_line_limit} bytes or more"
+}
