@@ -160,10 +160,11 @@ fn build(file: cli.File, options: BuildOptions) {
 
   // It gives one warning for each thing that's amiss, and writes nothing else on standard error.
   claim never uses Stderr
-  claim if fails { Log.line never called }
+  claim never uses Log except [warn, io.lock]  // Destination.save silences the lock.
+  claim if fails { warn never called }
   claim if succeeds {
     last Destination.save(_, files) returned _
-      and Log.line.calls.size
+      and warn.calls.size
         == [not warnings.fits_vim(files.aff), not warnings.fits_vim(files.dic)].count(
           is_amiss => is_amiss
         )
@@ -187,14 +188,14 @@ fn build(file: cli.File, options: BuildOptions) {
   destination.save(files) catch e { fail not_saved(e) }
   io.write_stdout(report(list, dictionary, limit, options.prefixes)) catch e { fail not_printed(e) }
 
-  warn(warnings.long_line(destination.aff, files.aff))
-  warn(warnings.long_line(destination.dic, files.dic))
+  if warnings.long_line(destination.aff, files.aff) is some(warning) { warn(warning) }
+  if warnings.long_line(destination.dic, files.dic) is some(warning) { warn(warning) }
 }
 
-fn warn(warning: Text?) {
-  if warning is some(message) {
-    Log.line("affixer: warning: {system.unquoted_line(message)}")
-  }
+fn warn(warning: Str) {
+  claim Log.line.calls.size == 1
+
+  Log.line("affixer: warning: {system.unquoted_line(warning)}")
 }
 
 fn not_saved(error: io.Error) -> Failure {

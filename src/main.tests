@@ -628,19 +628,19 @@ test "lines of about 500 bytes get just the warnings that they should" (seed: u3
   check_warnings(lines_text(lines) + "a\n", each("", "--prefixes --letters --max-groups 3"))
 }
 
-test "a build that has to wait minutes for another says nothing of it" with scenarios {
+test "a build that has to wait long for another says nothing of it" with scenarios {
   with_tool(() => {
     write_file("nouns", nouns)
     write_file("verbs", verbs)
-    operation = each(1..=50)
+    operation = each(1..=80)
     (paused, meanwhile) = sim.pause_at_file_operation(
       operation,
-      5m,
+      20s,  // After 30 seconds, the paused operation would time out.
       () => run_command("build nouns -o out"),
       _ => run_command("build verbs -o out"),
     )
 
-    if operation == 50 { expect meanwhile is none }  // So no operation was left out.
+    if operation == 80 { expect meanwhile is none }  // So no operation was left out.
 
     expect paused.exit_code == 0 and paused.stderr == ""
     if meanwhile is some(waited) { expect waited.exit_code == 0 and waited.stderr == "" }

@@ -1,6 +1,7 @@
 // Saves and loads the two files. One run's rules beside another's dictionary would spell nonsense,
 // so the folder always holds the old pair, the new pair, or no dictionary at all.
 import io
+import system
 import ./hunspell { Files }
 
 pub type Destination {
@@ -30,9 +31,18 @@ fn Destination.remove_drafts(self) {
   io.remove(@dic_draft)
 }
 
+// io.lock logs a long wait, but a build that succeeds writes only its warnings on standard error.
+type Silence {}
+
+Silence is Log {
+  fn line(self, _line: LogLine) {}
+  fn record(self, _record: system.LogRecord) {}
+  fn is_enabled(self, _level: system.LogLevel) -> Bool { false }
+}
+
 pub fn Destination.save(self, files: Files) {
   io.make_folders(@folder)
-  _lock = io.lock("{@folder}/")
+  _lock = with Log = Silence {} { io.lock("{@folder}/") }
   @remove_drafts()  // A run that was cut off may have left some.
 
   // Both are written in full first, so that a full disk leaves the old pair.
