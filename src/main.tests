@@ -646,3 +646,25 @@ test "a build that has to wait long for another says nothing of it" with scenari
     if meanwhile is some(waited) { expect waited.exit_code == 0 and waited.stderr == "" }
   })
 }
+
+fn columns_warning(counts: Str) -> Text {
+  "affixer: warning: {counts} base words are unapproved: "
+    + "the columns should be the base word, then the form, then any label\n"
+}
+
+test "build warns of a list with the wrong columns" with scenarios {
+  with_tool(() => {
+    write_file("list.tsv", "cat\tcat\ncats\tcat\ndog\tdog\ndogs\tdog\n")
+    built = run_command("build list.tsv -o out")
+    expect built.exit_code == 0 and built.stderr == columns_warning("2 of 4")
+    expect figures(built) == "2 2 0 2 0 0 65,000 0 2 0"
+    expect warnings_for("cat\tN;SG\ncats\tN;PL\n") == columns_warning("2 of 2")
+  })
+}
+
+test "exactly a quarter of the different base words may be unapproved" with scenarios {
+  with_tool(() => {
+    expect warnings_for("a\nb\nc\nd-\tda\nd-\tde\nd-\tdi\n") == ""
+    expect warnings_for("a\na\na\tan\nb\nd-\tda\n") == columns_warning("1 of 3")
+  })
+}
