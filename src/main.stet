@@ -163,11 +163,14 @@ fn build(file: cli.File, options: BuildOptions) {
   claim never uses Log except [warn, io.lock]  // Destination.save silences the lock.
   claim if fails { warn never called }
   claim if succeeds {
-    last Destination.save(_, files) returned _
+    last read_list(file) returned list
+      and last Destination.save(_, files) returned _
       and warn.calls.size
-        == [not warnings.fits_vim(files.aff), not warnings.fits_vim(files.dic)].count(
-          is_amiss => is_amiss
-        )
+        == [
+          warnings.fits_vim(files.aff),
+          warnings.fits_vim(files.dic),
+          warnings.approves_enough_bases(list),
+        ].count(is_fine => not is_fine)
   }
 
   list = read_list(file)

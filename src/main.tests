@@ -589,8 +589,8 @@ test "each file with a long line gets a warning, and the rules come first" with 
   })
 }
 
-// What a build should warn of, worked out from the two files alone.
-fn expected_warnings(aff: Str, dic: Str) -> Text {
+// What a build should warn of, worked out from the list's text and the two files alone.
+fn expected_warnings(list: Str, aff: Str, dic: Str) -> Text {
   var warnings = ""
   for (name, text) in [("aff", aff), ("dic", dic)] {
     for at, line in text.split('\n').list() {
@@ -601,6 +601,14 @@ fn expected_warnings(aff: Str, dic: Str) -> Text {
     }
   }
 
+  rows = list.lines().filter(line => not line.is_blank()).map(line => line.split('\t').list())
+  bases = different(rows.map(row => "{row[0]}"))
+  forms = different(rows.map(row => "{row.get(1) else row[0]}"))
+  unapproved = bases.count(base => not forms.has(base))
+  if F64(unapproved) / F64(bases.size) > 0.25 {
+    warnings.add(columns_warning("{unapproved} of {bases.size}"))
+  }
+
   warnings
 }
 
@@ -608,7 +616,7 @@ fn check_warnings(list: Str, options: Str) {
   with_tool(() => {
     warnings = warnings_for(list, options)
     (some(aff), some(dic)) = saved_pair() else panic("a build that succeeds saves both files")
-    expect warnings == expected_warnings(aff, dic)
+    expect warnings == expected_warnings(list, aff, dic)
   })
 }
 
@@ -667,4 +675,15 @@ test "exactly a quarter of the different base words may be unapproved" with scen
     expect warnings_for("a\nb\nc\nd-\tda\nd-\tde\nd-\tdi\n") == ""
     expect warnings_for("a\na\na\tan\nb\nd-\tda\n") == columns_warning("1 of 3")
   })
+}
+
+test "lines with their columns swapped get just the warnings that they should" (seed: u32)
+    with scenarios {
+  var rng = random.new(seed)
+  share_swapped = each(0.0, 0.05, 0.15, 1.0)
+  lines = language(seed).map(((base, form)) => {
+    if rng.chance(share_swapped) { (form, base) } else { (base, form) }
+  })
+
+  check_warnings(lines_text(lines) + "a\n", "")
 }

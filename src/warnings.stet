@@ -1,5 +1,6 @@
 // Signs that the files of a build that succeeded may not be fit to ship. Each function returns its
 // warning, or none if it doesn't apply.
+import ./word_list { WordList }
 
 // Vim misreads a line of this many bytes or more, not counting its newline.
 const vim_line_limit = 500
@@ -13,4 +14,8 @@ pub fn long_line(file: Path, text: Str) -> Text? {
 
   at = try text.lines().find_where(line => line.size >= vim_line_limit)
   "{file.display()}:{at + 1}: Vim would misread this line, which has {vim_line_limit} bytes or more"
+}
+
+pub spec fn approves_enough_bases(list: WordList) -> Bool {
+  4 * list.forms_by_base.count((base, _) => not list.approved.has(base)) <= list.forms_by_base.size
 }
