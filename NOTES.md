@@ -62,6 +62,7 @@ None.
   one, or with a byte-order mark that isn't the start of the file. Joiners and non-joiners are fine.
 - The whole third field is one label, so "N;PL" isn't split. Spaces around it don't count. The
   report leaves out invisible direction marks, and shows direction overrides as �.
+- A warning's figures have commas, as the report's do.
 - `build` replaces earlier output. If it's stopped or the disk fails just as it does so, the .dic
   file may be missing, and .draft files may be left. Running it again mends both.
 - If an output file is a link that leads out of its folder, `build` leaves it, and exits with 3.

@@ -31,6 +31,8 @@ gives every one that applies, in this order, and a build that fails gives none.
 1. **A file has a line of 500 bytes or more,** not counting the newline. Vim would misread it, and
    could lose words or accept unapproved ones. Each file gets one warning, the rules first, which
    names its first such line.
+2. **More than a quarter of the list's different base words are unapproved.** Its columns may be in
+   the wrong order, or the base words may be missing.
 
 ## Prefixes
 With `--prefixes`, `build` also makes rules that change a word's beginning, as in bád to bhád.

@@ -193,6 +193,7 @@ fn build(file: cli.File, options: BuildOptions) {
 
   if warnings.long_line(destination.aff, files.aff) is some(warning) { warn(warning) }
   if warnings.long_line(destination.dic, files.dic) is some(warning) { warn(warning) }
+  if warnings.wrong_columns(list) is some(warning) { warn(warning) }
 }
 
 fn warn(warning: Str) {

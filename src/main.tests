@@ -144,7 +144,8 @@ test "build reports what it saved, and the labels that it lost" with scenarios {
       "list",
       "cat\tcat\tN;SG\ncat\tcats\tN;PL\ndog\ndog\tdogs\tN;PL\nox\toxen\tN;PL\nox\toxes\tN;PL\n",
     )
-    expect run_command("build list -o out --max-groups 5") == CommandResult { stdout }
+    expect run_command("build list -o out --max-groups 5")
+      == CommandResult { stdout, stderr: columns_warning("1 of 3") }
   })
 }
 

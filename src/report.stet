@@ -72,7 +72,7 @@ pub fn report(
   figures += [
     ("  allowed", max_groups),
     ("Rules", dictionary.groups.sum(group => group.rules.size)),
-    ("Unapproved base words", list.forms_by_base.count((base, _) => not list.approved.has(base))),
+    ("Unapproved base words", list.unapproved_base_count()),
     ("Labels lost", labels.size),
   ]
 

@@ -19,3 +19,13 @@ pub fn long_line(file: Path, text: Str) -> Text? {
 pub spec fn approves_enough_bases(list: WordList) -> Bool {
   4 * list.forms_by_base.count((base, _) => not list.approved.has(base)) <= list.forms_by_base.size
 }
+
+pub fn wrong_columns(list: WordList) -> Text? {
+  claim (result is none) == approves_enough_bases(list)
+
+  (unapproved, bases) = (list.unapproved_base_count(), list.forms_by_base.size)
+  if 4 * unapproved <= bases { return none }
+
+  "{unapproved.with_commas()} of {bases.with_commas()} base words are unapproved: "
+    + "the columns should be the base word, then the form, then any label"
+}

@@ -132,3 +132,7 @@ pub fn WordList.add(edit self, listing: Listing) {
 }
 
 pub fn WordList.spelling(self, id: SpellingId) -> Str { @approved.key_at(id) }
+
+pub fn WordList.unapproved_base_count(self) -> Size {
+  @forms_by_base.count((base, _) => not @approved.has(base))
+}
