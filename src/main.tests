@@ -688,3 +688,19 @@ test "lines with their columns swapped get just the warnings that they should" (
 
   check_warnings(lines_text(lines) + "a\n", "")
 }
+
+fn cut_warning(line_number: Int) -> Text {
+  "affixer: warning: list.tsv:{line_number}: "
+    + "the last line has no newline, so the list may be cut short\n"
+}
+
+test "build warns of a last line with no newline, and still uses it" with scenarios {
+  with_tool(() => {
+    write_file("list.tsv", "city\tcity\n\ncity\tcit")
+    built = run_command("build list.tsv -o out")
+    expect built.exit_code == 0 and built.stderr == cut_warning(3)
+    expect figures(built) == "2 2 0 2 0 0 65,000 0 0 0"
+    expect run_command("expand out/words.aff out/words.dic")
+      == CommandResult { stdout: "cit\ncity\n" }
+  })
+}

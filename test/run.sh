@@ -52,5 +52,12 @@ if [ -c /dev/full ]; then
   expect_text err 'the output is incomplete'
 fi
 
+# A list that comes through a pipe is warned of only if it ends inside a line, and not if it pauses.
+printf 'city\ncity\tcit' | expect_exit 0 "$PROGRAM" build /dev/stdin --out built
+expect_text err 'affixer: warning: /dev/stdin:2: the last line has no newline'
+(printf 'city\ncity\tcit'; sleep 1; printf 'ies\n') |
+  expect_exit 0 "$PROGRAM" build /dev/stdin --out built
+diff /dev/null err
+
 expect_exit 0 "$PROGRAM" --help
 expect_text out usage
