@@ -590,8 +590,9 @@ test "each file with a long line gets a warning, and the rules come first" with 
   })
 }
 
-// What a build should warn of, worked out from the list's text and the two files alone.
-fn expected_warnings(list: Str, aff: Str, dic: Str) -> Text {
+// What a build should warn of, worked out from the list's text and the two saved files alone.
+fn expected_warnings(list: Str) -> Text {
+  (some(aff), some(dic)) = saved_pair() else panic("a build that succeeds saves both files")
   var warnings = ""
   for (name, text) in [("aff", aff), ("dic", dic)] {
     for at, line in text.split('\n').list() {
@@ -610,14 +611,16 @@ fn expected_warnings(list: Str, aff: Str, dic: Str) -> Text {
     warnings.add(columns_warning("{unapproved} of {bases.size}"))
   }
 
+  pieces = list.split('\n').list()
+  if not pieces[pieces.size - 1].is_blank() { warnings.add(cut_warning(pieces.size)) }
+
   warnings
 }
 
 fn check_warnings(list: Str, options: Str) {
   with_tool(() => {
     warnings = warnings_for(list, options)
-    (some(aff), some(dic)) = saved_pair() else panic("a build that succeeds saves both files")
-    expect warnings == expected_warnings(list, aff, dic)
+    expect warnings == expected_warnings(list)
   })
 }
 
@@ -703,4 +706,28 @@ test "build warns of a last line with no newline, and still uses it" with scenar
     expect run_command("expand out/words.aff out/words.dic")
       == CommandResult { stdout: "cit\ncity\n" }
   })
+}
+
+test "a list that's cut anywhere is refused, or gets just the warnings that it should"
+    with scenarios {
+  start = each("", "\u{feff}")
+  whole = "{start}go\r\n \t\r\ngo\twent\tV \r\n\u{200b}\nÉire\n\n".bytes
+  with_tool(() => {
+    for size in 0..=whole.size {
+      write_file("list.tsv", whole[..size])
+      built = run_command("build list.tsv -o out")
+      if built.exit_code == 0 {
+        list = whole[..size].utf8() else panic("a list that's accepted is UTF-8")
+        expect built.stderr == expected_warnings(list)
+      } else {
+        expect built.exit_code == 1 and not built.stderr.contains("warning")
+      }
+    }
+  })
+}
+
+// The list is read in chunks, and the first two end at 4,096 and 12,288 bytes.
+test "a last line is judged alike wherever a chunk of the file ends" with scenarios {
+  blank_lines = each(4096, 12_288) - each(0..=6)
+  check_warnings("\n".repeat(blank_lines) + each("city", "city\n", "city\r\n"), "")
 }
