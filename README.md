@@ -33,6 +33,8 @@ gives every one that applies, in this order, and a build that fails gives none.
    names its first such line.
 2. **More than a quarter of the list's different base words are unapproved.** Its columns may be in
    the wrong order, or the base words may be missing.
+3. **The list's last line isn't blank, and has no newline after it.** The list may be cut short. The
+   line is still used, since some editors save that way.
 
 ## Prefixes
 With `--prefixes`, `build` also makes rules that change a word's beginning, as in bád to bhád.

@@ -77,33 +77,53 @@ spec fn is_as_read(list: WordList) -> Bool {
   has_forms and has_labels
 }
 
-fn read_lines(file: cli.File) -> WordList {
+// read_line doesn't say whether its line had a newline, so this looks first, and consumes nothing.
+fn has_newline_ahead(edit input: io.Reader) -> Bool {
+  claim input.position() == (old input).position()
+
+  var searched = 0
+  while input.fill(searched + 1) > searched {
+    if input.buffered()[searched..].has('\n') { return true }
+    searched = input.buffered().size
+  }
+
+  false
+}
+
+// Also returns the number of the last line, if that has a word and no newline.
+fn read_lines(file: cli.File) -> (WordList, Int?) {
   // It reads to the end of the file, and passes over no line.
   claim if succeeds {
-    last io.Reader.read_line returned none and is_as_read(result)
+    last io.Reader.read_line returned none and is_as_read(result.0)
   }
 
   var input = io.reader(file.path()), list = WordList.new(), line_number = 0
-  while input.read_line() is some(line) {
+  var cut_line: Int? = none
+  loop {
     invariant is_as_read(list)
 
+    has_newline = has_newline_ahead(edit input)
+    line = input.read_line() else break
     line_number += 1
     parsed = word_list.parse_line(line) catch problem {
       fail bad_line(file, line_number, problem.message)
     }
 
-    if parsed is some(listing) { list.add(listing) }
+    if parsed is some(listing) {
+      list.add(listing)
+      if not has_newline { cut_line = line_number }
+    }
   }
 
-  list
+  (list, cut_line)
 }
 
-fn read_list(file: cli.File) -> WordList {
+fn read_list(file: cli.File) -> (WordList, Int?) {
   claim if succeeds {
-    last io.Reader.read_line returned none and is_as_read(result)
+    last io.Reader.read_line returned none and is_as_read(result.0)
   }
 
-  list = read_lines(file) catch io.Error(error) {
+  (list, cut_line) = read_lines(file) catch io.Error(error) {
     fail Failure { trouble: :cannot_start, message: error.unquoted() }
   }
 
@@ -112,7 +132,7 @@ fn read_list(file: cli.File) -> WordList {
     fail Failure { trouble: :bad_input, message: "{file.text()}: the list has no words" }
   }
 
-  list
+  (list, cut_line)
 }
 
 // The proofs are about the Dictionary, so this checks that the files say just the same.
@@ -129,7 +149,7 @@ fn write_checked(dictionary: Dictionary, naming: Naming) -> hunspell.Files {
 fn build(file: cli.File, options: BuildOptions) {
   // The files that are saved read back as just the list's spellings, within the limit.
   claim before Destination.save(_, files) {
-    last read_list(file) returned list
+    last read_list(file) returned (list, _)
       and last hunspell_reader.read(files) returned saved
       and saved.groups.size <= options.max_groups
       and (not options.letters or saved.groups.size <= 52)
@@ -138,7 +158,7 @@ fn build(file: cli.File, options: BuildOptions) {
 
   // They have fewer entries than they would without prefixes, or else are the same dictionary.
   claim before Destination.save(_, files) {
-    last read_list(file) returned list
+    last read_list(file) returned (list, _)
       and last hunspell_reader.read(files) returned saved
       and (saved == remodel(list, options.group_limit())
         or (options.prefixes
@@ -152,7 +172,7 @@ fn build(file: cli.File, options: BuildOptions) {
 
   // A build succeeds only if it has saved the files, and printed the whole report on them.
   claim if succeeds {
-    last read_list(file) returned list
+    last read_list(file) returned (list, _)
       and last Destination.save(_, files) returned _
       and last write_checked(dictionary, options.naming()) returned files
       and io.printed() == report(list, dictionary, options.group_limit(), options.prefixes).bytes
@@ -163,17 +183,18 @@ fn build(file: cli.File, options: BuildOptions) {
   claim never uses Log except [warn, io.lock]  // Destination.save silences the lock.
   claim if fails { warn never called }
   claim if succeeds {
-    last read_list(file) returned list
+    last read_list(file) returned (list, cut_line)
       and last Destination.save(_, files) returned _
       and warn.calls.size
         == [
           warnings.fits_vim(files.aff),
           warnings.fits_vim(files.dic),
           warnings.approves_enough_bases(list),
+          cut_line is none,
         ].count(is_fine => not is_fine)
   }
 
-  list = read_list(file)
+  (list, cut_line) = read_list(file)
   destination = Destination.new(options.out.path(), options.name)
   is_clash = destination.would_overwrite(file.path()) catch e { fail not_saved(e) }
   if is_clash {
@@ -194,6 +215,7 @@ fn build(file: cli.File, options: BuildOptions) {
   if warnings.long_line(destination.aff, files.aff) is some(warning) { warn(warning) }
   if warnings.long_line(destination.dic, files.dic) is some(warning) { warn(warning) }
   if warnings.wrong_columns(list) is some(warning) { warn(warning) }
+  if cut_line is some(line_number) { warn(warnings.cut_short(file.text(), line_number)) }
 }
 
 fn warn(warning: Str) {

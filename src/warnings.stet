@@ -1,5 +1,4 @@
-// Signs that the files of a build that succeeded may not be fit to ship. Each function returns its
-// warning, or none if it doesn't apply.
+// Signs that the files of a build that succeeded may not be fit to ship.
 import ./word_list { WordList }
 
 // Vim misreads a line of this many bytes or more, not counting its newline.
@@ -28,4 +27,8 @@ pub fn wrong_columns(list: WordList) -> Text? {
 
   "{unapproved.with_commas()} of {bases.with_commas()} base words are unapproved: "
     + "the columns should be the base word, then the form, then any label"
+}
+
+pub fn cut_short(file: Str, line_number: Int) -> Text {
+  "{file}:{line_number}: the last line has no newline, so the list may be cut short"
 }
