@@ -443,6 +443,16 @@ test "a byte-order mark that's left where two lists were joined isn't part of a 
   })
 }
 
+test "build refuses a word that begins or ends with a direction mark" with scenarios {
+  (list, line) = each(("ספר\tספר\nספר\tספרים\u{200f}\n", 2), ("\u{202b}cat\tcat\n", 1))
+  with_tool(() => {
+    write_file("list.tsv", list)
+    expect run_command("build list.tsv -o out")
+      == refusal(1, "list.tsv:{line}: a word begins or ends with an invisible direction mark")
+    expect saved_pair() == (none, none)
+  })
+}
+
 test "build never overwrites the list" with scenarios {
   name = each("words.aff", "words.dic", "words.aff.draft", "words.dic.draft")
   with_tool(() => {
