@@ -13,16 +13,21 @@ test "a doubtful line is refused, and not mended" {
   expect parse_line(each("a\tb\rc", "a\ta po:b")) fails :unwritable
 }
 
+// These are the characters that Unicode calls Bidi_Control.
+const direction_marks =
+  "\u{61c}\u{200e}\u{200f}\u{202a}\u{202b}\u{202c}\u{202d}\u{202e}\u{2066}\u{2067}\u{2068}\u{2069}"
+
 // The claims would let every line be refused, so this checks what's accepted too.
-test "a word may begin or end with any character but a blank or a control" {
+test "a word may begin or end with any character but a blank, a control or a direction mark" {
   var misjudged = List<Text>()
   for number in 0..=0x10ffff {
     letter = "{Char.of(u32(number)) else continue}"
     if letter == "\t" { continue }  // It ends a field.
 
     // Words in scripts such as Malayalam really do end in a joiner or a non-joiner.
-    is_stray =
-      letter.has_controls() or (letter.is_blank() and letter is not "\u{200c}" | "\u{200d}")
+    is_stray = letter.has_controls()
+      or (letter.is_blank() and letter is not "\u{200c}" | "\u{200d}")
+      or direction_marks.contains(letter)
     lines: List<Text> = ["{letter}a", "a{letter}", "a\t{letter}", "{letter}a\tb\tN"]
     if lines.any(line => is_refused(line) != is_stray) { misjudged.push(number.hex(4)) }
   }
@@ -33,6 +38,23 @@ test "a word may begin or end with any character but a blank or a control" {
 fn is_refused(line: Str) -> Bool {
   _ = parse_line(line) catch _ { return true }
   false
+}
+
+test "a direction mark is named at either edge of either word, and kept anywhere else" {
+  mark = "{each(direction_marks.char_list())}"
+  for line in ["{mark}", "{mark}a\tb", "a{mark}\tb", "a\t{mark}b", "a\tb{mark}\tN", "a\tb {mark}"] {
+    message = {
+      _ = parse_line(line)
+      ""
+    } catch problem {
+      problem.message
+    }
+
+    expect message.contains("direction mark")
+  }
+
+  (word, label) = ("a{mark}b", "{mark}N{mark}")
+  expect parse_line("{word}\t{word}\t{label}") == Listing { base: word, form: word, label }
 }
 
 test "a label can't swallow the next words, or differ from another by what can't be shown" {
