@@ -60,6 +60,9 @@ None.
   or with a control character inside a label.
 - It's also refused if a word begins or ends with any kind of space, even a no-break or zero-width
   one, or with a byte-order mark that isn't the start of the file. Joiners and non-joiners are fine.
+- So it is if a word begins or ends with a direction mark: U+061C, U+200E, U+200F, U+202A to U+202E,
+  or U+2066 to U+2069. A line of just a mark isn't blank, so it's refused too. Marks inside a word
+  or in a label are kept.
 - The whole third field is one label, so "N;PL" isn't split. Spaces around it don't count. The
   report leaves out invisible direction marks, and shows direction overrides as �.
 - A warning's figures have commas, as the report's do.

@@ -14,7 +14,8 @@ give. It reads only the part of Hunspell's format that `build` writes.
 
 The list is UTF-8. Each line has a base word, an approved form of it and, if you like, a label, with
 tabs between them. Only the forms are approved, so list the base word as a form too. A word that's
-alone on its line is its own base and form.
+alone on its line is its own base and form. A word that begins or ends with a space or an invisible
+direction mark is refused.
 
     city	city	N;SG
     city	cities	N;PL

@@ -6,6 +6,7 @@ pub table Problem | message: Str {
   too_many_fields | "expected a base word, a form and a label at most, with tabs between them"
   empty_word      | "a base word or a form is empty"
   stray_space     | "a word begins or ends with a space or a byte-order mark"
+  stray_mark      | "a word begins or ends with an invisible direction mark"
   unwritable      | "a word has a control character, or looks to Hunspell like a note, as in \"a po:b\""
   garbled_label   | "the label has a control character"
 }
@@ -23,9 +24,15 @@ fn is_stray(letter: Char) -> Bool {
   letter.is_space() or letter is '\u{200b}' | '\u{2060}' | '\u{feff}'
 }
 
+// Nor can these, which come with text that's pasted from Hebrew or Arabic.
+fn is_direction_mark(letter: Char) -> Bool {
+  letter is '\u{61c}' | '\u{200e}' | '\u{200f}' | '\u{202a}'..='\u{202e}' | '\u{2066}'..='\u{2069}'
+}
+
 fn check_word(word: Str) {
   (some(first), some(last)) = (word.chars.first(), word.chars.last()) else fail Problem.empty_word
   if word.has_controls() { fail Problem.unwritable }  // So a stray CR isn't called a space.
+  if is_direction_mark(first) or is_direction_mark(last) { fail Problem.stray_mark }
   if is_stray(first) or is_stray(last) { fail Problem.stray_space }
   if not hunspell.can_list(word) { fail Problem.unwritable }
 }
