@@ -741,3 +741,54 @@ test "a last line is judged alike wherever a chunk of the file ends" with scenar
   blank_lines = each(4096, 12_288) - each(0..=6)
   check_warnings("\n".repeat(blank_lines) + each("city", "city\n", "city\r\n"), "")
 }
+
+fn rules_warning(rules: Str, entries: Str) -> Text {
+  "affixer: warning: it took {rules} to save {entries}: more groups may need fewer rules\n"
+}
+
+const gappy_nouns = "dog doga dogam dogami; bag bagam bagech bagem; tap tapech tapem; "
+  + "mop mopam mopami mopech; lip lipa lipem"
+
+test "build warns of more rules than entries saved, but not of as many" with scenarios {
+  with_tool(() => {
+    write_file("list.tsv", list_text(gappy_nouns))
+    more = run_command("build list.tsv -o out --max-groups 2")
+    expect more.exit_code == 0 and more.stderr == rules_warning("14 rules", "13 entries")
+    expect figures(more) == "18 5 5 0 13 2 2 14 0 0"
+
+    write_file(
+      "list.tsv",
+      list_text("lip lipam lipami lipech; rug rugam rugami rugem; dog dogech dogem"),
+    )
+    equal = run_command("build list.tsv -o out --max-groups 2")
+    expect equal.exit_code == 0 and equal.stderr == ""
+    expect figures(equal) == "11 3 3 0 8 2 2 8 0 0"
+  })
+}
+
+// Returns a list that deserves every warning, under a limit of two groups.
+fn list_with_everything_amiss() -> Text {
+  long_words = list_text(gappy_nouns.replace("ech", "z".repeat(495)) + "; {"x".repeat(500)}")
+  long_words + "a\tb\nc\td\ne\tf"
+}
+
+test "a build gives every warning that applies, in order" with scenarios {
+  with_tool(() => {
+    expect warnings_for(list_with_everything_amiss(), "--max-groups 2")
+      == long_line_warning("out/words.aff:6")
+        + long_line_warning("out/words.dic:10")
+        + columns_warning("3 of 9")
+        + cut_warning(22)
+        + rules_warning("14 rules", "13 entries")
+  })
+}
+
+test "a build that fails gives no warning" with scenarios {
+  with_tool(() => {
+    write_file("list.tsv", list_with_everything_amiss())
+    set_disk_fault(:full)
+    failed = run_command("build list.tsv -o out --max-groups 2")
+    expect failed.exit_code == 3 and failed.stderr.lines().size == 1
+    expect failed.stderr.starts_with("affixer: couldn't save: ")
+  })
+}
