@@ -185,12 +185,14 @@ fn build(file: cli.File, options: BuildOptions) {
   claim if succeeds {
     last read_list(file) returned (list, cut_line)
       and last Destination.save(_, files) returned _
+      and last write_checked(dictionary, _) returned files
       and warn.calls.size
         == [
           warnings.fits_vim(files.aff),
           warnings.fits_vim(files.dic),
           warnings.approves_enough_bases(list),
           cut_line is none,
+          warnings.rules_pay_off(list, dictionary),
         ].count(is_fine => not is_fine)
   }
 

@@ -624,6 +624,12 @@ fn expected_warnings(list: Str) -> Text {
   pieces = list.split('\n').list()
   if not pieces[pieces.size - 1].is_blank() { warnings.add(cut_warning(pieces.size)) }
 
+  rules = aff.lines().count(line => line.count(" ") == 4)
+  saved = forms.size - (dic.lines().size - 1)
+  if rules > saved {
+    warnings.add(rules_warning(rules.with_noun("rule"), saved.with_noun("entry", "entries")))
+  }
+
   warnings
 }
 
@@ -791,4 +797,20 @@ test "a build that fails gives no warning" with scenarios {
     expect failed.exit_code == 3 and failed.stderr.lines().size == 1
     expect failed.stderr.starts_with("affixer: couldn't save: ")
   })
+}
+
+// Few small lists have more rules than entries saved, so this one adds gaps to one that does, and
+// fills others. That gives lists with more, with as many and with fewer.
+test "words with gaps get just the warnings that they should" (seed: u32) with scenarios {
+  var rng = random.new(seed), lines = List<(Text, Text)>()
+  for paradigm in gappy_nouns.split(';') {
+    forms = paradigm.words().list()
+    lines.push((forms[0], forms[0]))
+    for ending in ["a", "am", "ami", "ech", "em"] {
+      form = forms[0] + ending
+      if forms.has(form) != rng.chance(0.06) { lines.push((forms[0], form)) }
+    }
+  }
+
+  check_warnings(lines_text(lines), "--max-groups 2 {each("", "--prefixes", "--letters")}")
 }

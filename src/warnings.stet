@@ -1,4 +1,5 @@
 // Signs that the files of a build that succeeded may not be fit to ship.
+import ./affixes { Dictionary }
 import ./word_list { WordList }
 
 // Vim misreads a line of this many bytes or more, not counting its newline.
@@ -31,4 +32,8 @@ pub fn wrong_columns(list: WordList) -> Text? {
 
 pub fn cut_short(file: Str, line_number: Int) -> Text {
   "{file}:{line_number}: the last line has no newline, so the list may be cut short"
+}
+
+pub spec fn rules_pay_off(list: WordList, dictionary: Dictionary) -> Bool {
+  dictionary.entries.size + dictionary.groups.sum(group => group.rules.size) <= list.approved.size
 }
