@@ -36,6 +36,8 @@ gives every one that applies, in this order, and a build that fails gives none.
    the wrong order, or the base words may be missing.
 3. **The list's last line isn't blank, and has no newline after it.** The list may be cut short. The
    line is still used, since some editors save that way.
+4. **The report's "Rules" is more than its "Entries saved".** The search counts only entries, so the
+   rules may be far larger than the list. More groups may need fewer rules.
 
 ## Prefixes
 With `--prefixes`, `build` also makes rules that change a word's beginning, as in bád to bhád.

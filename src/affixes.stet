@@ -97,6 +97,8 @@ pub data Entry { word: Text, groups: List<Size> = [] }
 
 pub data Dictionary { groups: List<Group>, entries: List<Entry> }
 
+pub fn Dictionary.rule_count(self) -> Int { @groups.sum(group => group.rules.size) }
+
 pub spec fn Group.makes(self, word: Str, form: Text) -> Bool {
   any rule in @rules { rule.apply(word, @kind.side) == form }
 }

@@ -218,6 +218,7 @@ fn build(file: cli.File, options: BuildOptions) {
   if warnings.long_line(destination.dic, files.dic) is some(warning) { warn(warning) }
   if warnings.wrong_columns(list) is some(warning) { warn(warning) }
   if cut_line is some(line_number) { warn(warnings.cut_short(file.text(), line_number)) }
+  if warnings.many_rules(list, dictionary) is some(warning) { warn(warning) }
 }
 
 fn warn(warning: Str) {

@@ -774,7 +774,8 @@ test "build warns of more rules than entries saved, but not of as many" with sce
 
 // Returns a list that deserves every warning, under a limit of two groups.
 fn list_with_everything_amiss() -> Text {
-  long_words = list_text(gappy_nouns.replace("ech", "z".repeat(495)) + "; {"x".repeat(500)}")
+  long_words =
+    list_text(gappy_nouns.replace("ech", "ech" + "o".repeat(495)) + "; {"x".repeat(500)}")
   long_words + "a\tb\nc\td\ne\tf"
 }
 

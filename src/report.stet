@@ -42,6 +42,10 @@ fn label_rows(list: WordList) -> List<List<Text>> {
 
 const label_columns: List<unicode.Align> = [:left, :right, :left]
 
+pub fn entries_saved(list: WordList, dictionary: Dictionary) -> Int {
+  list.approved.size - dictionary.entries.size
+}
+
 pub fn report(
   list: WordList,
   dictionary: Dictionary,
@@ -61,7 +65,7 @@ pub fn report(
     ("Entries", entries.size),
     ("  stems with groups", entries.size - whole),
     ("  kept whole", whole),
-    ("Entries saved", list.approved.size - entries.size),
+    ("Entries saved", entries_saved(list, dictionary)),
     ("Groups", dictionary.groups.size),
   ]
 
@@ -71,7 +75,7 @@ pub fn report(
 
   figures += [
     ("  allowed", max_groups),
-    ("Rules", dictionary.groups.sum(group => group.rules.size)),
+    ("Rules", dictionary.rule_count()),
     ("Unapproved base words", list.unapproved_base_count()),
     ("Labels lost", labels.size),
   ]

@@ -1,5 +1,6 @@
 // Signs that the files of a build that succeeded may not be fit to ship.
 import ./affixes { Dictionary }
+import ./report { entries_saved }
 import ./word_list { WordList }
 
 // Vim misreads a line of this many bytes or more, not counting its newline.
@@ -36,4 +37,14 @@ pub fn cut_short(file: Str, line_number: Int) -> Text {
 
 pub spec fn rules_pay_off(list: WordList, dictionary: Dictionary) -> Bool {
   dictionary.entries.size + dictionary.groups.sum(group => group.rules.size) <= list.approved.size
+}
+
+pub fn many_rules(list: WordList, dictionary: Dictionary) -> Text? {
+  claim (result is none) == rules_pay_off(list, dictionary)
+
+  (rules, saved) = (dictionary.rule_count(), entries_saved(list, dictionary))
+  if rules <= saved { return none }
+
+  "it took {rules.with_noun("rule")} to save {saved.with_noun("entry", "entries")}: "
+    + "more groups may need fewer rules"
 }
