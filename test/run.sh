@@ -50,6 +50,7 @@ cmp list kept/words.dic
 if [ -c /dev/full ]; then
   expect_exit 3 sh -c '"$PROGRAM" build list --out built > /dev/full'
   expect_text err 'the output is incomplete'
+  test "$(wc -l < err)" -eq 1  # The list deserves a warning, but a build that fails gives none.
 fi
 
 # A list that comes through a pipe is warned of only if it ends inside a line, and not if it pauses.
@@ -58,6 +59,11 @@ expect_text err 'affixer: warning: /dev/stdin:2: the last line has no newline'
 (printf 'city\ncity\tcit'; sleep 1; printf 'ies\n') |
   expect_exit 0 "$PROGRAM" build /dev/stdin --out built
 diff /dev/null err
+
+# A warning that can't be written doesn't change the exit code.
+if [ -c /dev/full ]; then
+  expect_exit 0 sh -c '"$PROGRAM" build list --out built 2> /dev/full'
+fi
 
 expect_exit 0 "$PROGRAM" --help
 expect_text out usage
