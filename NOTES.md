@@ -22,7 +22,7 @@ None.
 - The list has no headings or comments, and base words aren't guessed. Words may be of any length.
 - The checker is Hunspell, with its usual leniency: it accepts "Cat" for "cat". Other readers of the
   files can differ. Vim drops a word that begins with `#`, misreads one with `\/` in it, and takes
-  `*` or `~` in a condition for a pattern. Those get no warning, as a line that's too long does.
+  `*` or `~` in a condition for a pattern. Unlike a line that's too long, those get no warning.
 - The search counts entries, and not rules. Under a tight limit, it may add many rules to save one.
 - Spellings aren't normalized, so an é that's one character differs from one that's two.
 - The order of the list's lines, repeated lines and blank lines make no difference.
@@ -66,6 +66,7 @@ None.
 - The whole third field is one label, so "N;PL" isn't split. Spaces around it don't count. The
   report leaves out invisible direction marks, and shows direction overrides as �.
 - A warning's figures have commas, as the report's do.
+- If another build is saving to the same folder, `build` waits for it in silence, however long.
 - `build` replaces earlier output. If it's stopped or the disk fails just as it does so, the .dic
   file may be missing, and .draft files may be left. Running it again mends both.
 - If an output file is a link that leads out of its folder, `build` leaves it, and exits with 3.

@@ -39,6 +39,9 @@ gives every one that applies, in this order, and a build that fails gives none.
 4. **The report's "Rules" is more than its "Entries saved".** The search counts only entries, so the
    rules may be far larger than the list. More groups may need fewer rules.
 
+The warnings can't catch everything. A heading, a comment or a line with commas still becomes a
+word, and a list that's cut between two lines looks whole.
+
 ## Prefixes
 With `--prefixes`, `build` also makes rules that change a word's beginning, as in bád to bhád.
 
@@ -117,6 +120,9 @@ forms, at 50 to a word, take 20 to 30 seconds and up to 1 GB, or about 45 second
 - The table of lost labels has a row for every label of the list, and for no other. Each row's
   example is a spelling that had that label.
 - Saving the files reported no error, and the whole report was printed, with that table at its end.
+- It gives as many warnings as there are rules for one that apply, given the base words that it
+  gathered and whether it found the last newline. It's also proved that a build that fails gives
+  none.
 
 The proofs are about the dictionary and the table as the program holds them in memory. They don't
 cover how either is written out as text, nor show that a build never crashes.
@@ -129,6 +135,9 @@ It's proved that nothing is saved without those checks. The checks themselves ar
 
 **Only tested:**
 - Which lists are accepted, and splitting the file into lines.
+- Gathering the base words, finding whether the last line has its newline, and what the warnings
+  say and in which order. They're compared with a plain model, on drawn lists and cut ones.
+- That a build says nothing while it waits for another to finish saving.
 - That `--letters` puts letters in the files, and changes nothing else under the same limit. The
   files are compared with numbered ones that the test renames.
 - The report's counts and layout, which are compared with the list and the two files.
