@@ -120,9 +120,8 @@ forms, at 50 to a word, take 20 to 30 seconds and up to 1 GB, or about 45 second
 - The table of lost labels has a row for every label of the list, and for no other. Each row's
   example is a spelling that had that label.
 - Saving the files reported no error, and the whole report was printed, with that table at its end.
-- It gives as many warnings as there are rules for one that apply, given the base words that it
-  gathered and whether it found the last newline. It's also proved that a build that fails gives
-  none.
+- It gives the right number of warnings, going by the base words that it gathered and by whether it
+  found the last newline. A build that fails is proved to give none.
 
 The proofs are about the dictionary and the table as the program holds them in memory. They don't
 cover how either is written out as text, nor show that a build never crashes.
