@@ -1,8 +1,5 @@
 # Notes
 
-## Open questions
-None.
-
 ## Rules that must always hold
 1. The output never spells a word that the academy hasn't approved, not even one that differs by an
    accent or a capital.
@@ -19,56 +16,61 @@ None.
     nothing on standard error. A warning changes neither the files, the report nor the exit code.
 
 ## Other rules
-- The list has no headings or comments, and base words aren't guessed. Words may be of any length.
-- The checker is Hunspell, with its usual leniency: it accepts "Cat" for "cat". Other readers of the
-  files can differ. Vim drops a word that begins with `#`, misreads one with `\/` in it, and takes
-  `*` or `~` in a condition for a pattern. Unlike a line that's too long, those get no warning.
-- The search counts entries, and not rules. Under a tight limit, it may add many rules to save one.
+### The list
+- The order of the lines, repeated lines and blank lines make no difference. Words may be of any
+  length, and base words aren't guessed.
 - Spellings aren't normalized, so an é that's one character differs from one that's two.
-- The order of the list's lines, repeated lines and blank lines make no difference.
+- The whole third field is one label, so "N;PL" isn't split. Plain spaces around it don't count, but
+  a no-break space does.
+- A list is refused if it has no words, or else at the first line that has one of these:
+  - a fourth field, or a control character in a word or inside a label
+  - a word that's empty, or that Hunspell would take for a note ("a po:b")
+  - a word that begins or ends with any kind of space, even a no-break or zero-width one, or with a
+    byte-order mark that isn't the start of the file. Joiners and non-joiners aren't spaces.
+  - a word that begins or ends with a direction mark: U+061C, U+200E, U+200F, U+202A to U+202E, or
+    U+2066 to U+2069. A line of just a mark isn't blank, so it's refused too.
+
+### Stems and rules
+- The checker is Hunspell, with its usual leniency: it accepts "Cat" for "cat". Vim drops a word
+  that begins with `#`, misreads one with `\/` in it, and takes `*` or `~` in a condition for a
+  pattern, all with no warning.
 - If a base word isn't approved, the form that begins most like it is the stem, and of several the
   shortest. The report counts such words.
 - A base word has no entry if other stems give it and all of its forms, as a verb may a participle.
   Under a tight limit, the search is tried with and without such words, and the better plan is kept.
-- A rule makes the smallest change that gives its form, and never strips the whole of what it's
-  given, so "went" stays whole. There are prefix rules only with `--prefixes`.
-- A form also stays whole if no rule could spell its change: the ending or beginning is just "0" or
+- A rule makes the smallest change that gives its form. The form stays whole if that would strip the
+  whole word, as for "went", or if no rule could spell it: the ending or beginning is just "0" or
   has a space or a slash, or what's stripped has one of `[ ] . ^ \`. A word that ends in `\` gets no
   groups.
 - A condition looks at the most that its bundle strips, and at most two letters further in.
-- An entry's Y prefix groups combine with all of its Y ending groups. The ending rule goes first,
-  and the prefix rule and its condition then meet the result. Two prefixes never combine.
-- A word never has a second entry. So if its prefixes go with different endings, it gets the best
-  combination that the search finds, and the other combined forms stay whole.
+
+### Prefixes
+- In a combined form, the ending rule goes first, and the prefix rule and its condition then meet
+  the result. Two prefixes never combine.
+- A word never has a second entry. If its prefixes go with different endings, it gets the best
+  combination that the search finds. If they all go with the same ones, be that all, some or none,
+  then with groups to spare its regular forms are all saved, whatever gaps other words have.
 - A combined form alone doesn't show that a word has a change, so "nedělám" without "nedělat"
   doesn't make ne- regular.
 - If a form can be made in several ways, it goes by the change that the most words have, and by the
   ending if that's a tie.
-- With groups to spare, a word whose changes are all regular takes one entry, so long as its
-  prefixes all go with the same endings, be that all, some or none. Another word's gaps don't change
-  that.
 - Prefix groups and ending groups compete for the limit by the entries that they save. Under a tight
   limit, a word may give up its prefixes to share a group of endings.
+
+### The report and the warnings
 - With `--prefixes`, the report has the row "of prefixes", even if it's 0.
-- `expand` refuses a rule of the wrong kind for its group, and says which line it's on.
-- `--letters` changes only the groups' names, given the same limit of 52 or less.
-- `expand` looks for `FLAG num` on the second line alone. Without it, the groups have to be A to Z
-  and then a to z, with none skipped. It refuses a group or a rule that's named any other way, a
-  53rd group, and an entry with anything but its groups' letters after its slash, or with nothing.
-- A list is refused, at its first bad line, for a fourth field, or for a word that's empty, has a
-  control character, or that Hunspell would take for a note ("a po:b"). So is a list with no words,
-  or with a control character inside a label.
-- It's also refused if a word begins or ends with any kind of space, even a no-break or zero-width
-  one, or with a byte-order mark that isn't the start of the file. Joiners and non-joiners are fine.
-- So it is if a word begins or ends with a direction mark: U+061C, U+200E, U+200F, U+202A to U+202E,
-  or U+2066 to U+2069. A line of just a mark isn't blank, so it's refused too. Marks inside a word
-  or in a label are kept.
-- The whole third field is one label, so "N;PL" isn't split. Spaces around it don't count. The
-  report leaves out invisible direction marks, and shows direction overrides as �.
+- The report leaves out invisible direction marks, and shows direction overrides as �.
 - A warning's figures have commas, as the report's do.
-- If another build is saving to the same folder, `build` waits for it in silence, however long.
+
+### The files
 - `build` replaces earlier output. If it's stopped or the disk fails just as it does so, the .dic
   file may be missing, and .draft files may be left. Running it again mends both.
-- If an output file is a link that leads out of its folder, `build` leaves it, and exits with 3.
+- If an output file is a link, even one that leads to its own folder, `build` leaves it alone, and
+  exits with 3.
+- If another build is saving to the same folder, `build` waits for it, however long that takes.
 - If a build replaces the files while `expand` is reading them, `expand` prints nothing and exits
   with 2.
+- `expand` looks for `FLAG num` on the second line alone. Without it, the groups have to be A to Z
+  and then a to z, with none skipped. It refuses a group or a rule that's named any other way, a
+  53rd group, a rule of the wrong kind for its group, and an entry with anything but its groups'
+  names after its slash, or with nothing. It says which line is wrong.
