@@ -5,6 +5,11 @@ test "a line has one, two or three fields" {
   expect parse_line(each("", " ", "\t\t")) is none
 }
 
+test "plain spaces around a label don't count, but no-break ones do" {
+  expect parse_line("go\twent\t V ")?.label == "V"
+  expect parse_line("go\twent\t\u{a0}V\u{a0}")?.label == "\u{a0}V\u{a0}"
+}
+
 test "a doubtful line is refused, and not mended" {
   expect parse_line([u8(0xe9)]) fails :not_utf8
   expect parse_line("a\tb\tc\td") fails :too_many_fields

@@ -46,6 +46,19 @@ expect_exit 2 "$PROGRAM" build kept/words.dic --out folder_link
 expect_exit 3 "$PROGRAM" build kept/words.dic --out kept/missing/..
 cmp list kept/words.dic
 
+# An output file that's a link is left alone, whether or not it leads out of its folder.
+mkdir linked
+echo old | tee beside > linked/beside
+for name in words.aff words.dic; do
+  for target in beside ../beside; do
+    ln -s $target linked/$name
+    expect_exit 3 "$PROGRAM" build list --out linked
+    test "$(readlink linked/$name)" = $target
+    test "$(cat linked/$name)" = old
+    rm linked/$name
+  done
+done
+
 # A build whose report of lost labels can't be printed doesn't pass for a success.
 if [ -c /dev/full ]; then
   expect_exit 3 sh -c '"$PROGRAM" build list --out built > /dev/full'
