@@ -1,5 +1,5 @@
 // Derives, for each form, the change of ending or of beginning that makes it from its stem.
-import ./affixes { Kind, Side }
+import ./affixes { Side }
 import ./hunspell
 import ./word_list { SpellingId, WordList }
 
@@ -15,17 +15,12 @@ pub type StemId = Size
 // A change, and the approved form that it makes of one stem.
 pub data Inflection { change: ChangeId, form: SpellingId }
 
-// The inflections are in order of their changes, and are for groups of this kind to make.
-pub data Stem { word: Text, spelling: SpellingId, kind: Kind, inflections: List<Inflection> }
+// The inflections are in order of their changes.
+pub data Stem { word: Text, spelling: SpellingId, inflections: List<Inflection> }
 
 // The stems are in order, and the changes are numbered from that, so that the order of the list's
 // lines makes no difference to the output.
 pub data Derivation { changes: List<Change>, stems: List<Stem>, spelling_count: Size }
-
-pub fn Stem.form_by(self, change: ChangeId) -> SpellingId? {
-  found = try @inflections.get(@inflections.partition_point(each => each.change < change))
-  if found.change == change { found.form } else { none }
-}
 
 // Returns the smallest change that makes `form` of `stem`, if a rule could say it.
 fn change_between(stem: Str, form: Str, side: Side) -> Change? {
@@ -80,13 +75,7 @@ pub fn derive_side(
 ) -> Derivation {
   var stem_counts = Map<Change, Int>(), stems = List<Stem>()
   for (spelling, forms) in listed {
-    var stem = Stem {
-      word: list.spelling(spelling),
-      spelling,
-      kind: Kind { side },
-      inflections: [],
-    }
-
+    var stem = Stem { word: list.spelling(spelling), spelling, inflections: [] }
     for form in forms {
       change = change_between(stem.word, list.spelling(form), side) else continue
       id = stem_counts.position_or_insert(change, 0)

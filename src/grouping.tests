@@ -1,7 +1,7 @@
 fn bundle_adding(add: Str, users: [(Text, Int)]) -> Bundle {
   Bundle {
     changes: [Change { strip: "", add }],
-    users: users.map(((word, saving)) => User { word, saving }),
+    users: users.map(((word, forms)) => User { word, forms }),
   }
 }
 

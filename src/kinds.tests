@@ -9,7 +9,7 @@ fn gathered(listed: Str) -> List<Text> {
       "-{change.add}"
     })
 
-    users = bundle.users.map(user => "{user.word}={user.saving}").sorted()
+    users = bundle.users.map(user => "{user.word}={user.saving()}").sorted()
     "{if bundle.kind.combines { "Y" } else { "N" }} {adds.join(" ")}: {users.join(" ")}"
   })
 }

@@ -10,16 +10,15 @@ import ./grouping
 // A group that a kind could have.
 data Draft { kind: Kind, users: List<User> }
 
-// For each word, the drafts that have parts of its combination at this side, and how many parts.
+// For each word, the drafts that have parts of its combination at this side, and how many forms
+// each makes alone.
 fn parts_by_word(drafts: [Draft], side: Side) -> Map<Text, List<(Size, Int)>> {
   var parts = Map<Text, List<(Size, Int)>>()
   for at, draft in drafts {
     if draft.kind.side != side { continue }
 
     for user in draft.users {
-      if user.combining > 0 {
-        parts.get_or_insert(user.word, []).push((at, user.combining))
-      }
+      if user.partners > 0 { parts.get_or_insert(user.word, []).push((at, user.forms)) }
     }
   }
 
@@ -42,7 +41,8 @@ fn joint_savings(drafts: [Draft]) -> List<Map<Size, Int>> {
   joint
 }
 
-// A draft, and the entries that it would cost to drop it.
+// A draft, and the entries that it would cost to drop it: one for each form that it makes alone,
+// and one for each that it makes with a draft that's still kept.
 data Loss { draft: Size, entries: Int }
 
 fn is_smaller(a: Loss, b: Loss) -> Bool { (a.entries, -a.draft) < (b.entries, -b.draft) }
@@ -51,7 +51,7 @@ fn keep_best(drafts: [Draft], max_groups: Size) -> List<Draft> {
   joint = joint_savings(drafts)
   var losses = List.filled_by(drafts.size, draft => Loss {
     draft,
-    entries: drafts[draft].users.sum(user => user.saving_alone()) + joint[draft].values().sum(),
+    entries: drafts[draft].users.sum(user => user.forms) + joint[draft].values().sum(),
   })
 
   // A loss only ever falls, so a draft's latest comes out of the heap before its stale ones.

@@ -6,8 +6,7 @@ fn bundle_adding(kind: Kind, add: Str, words: Str, partners: Int = 0) -> Bundle 
   Bundle {
     kind,
     changes: [Change { strip: "", add }],
-    users: words.words()
-      .map(word => User { word, saving: 1 + partners, combining: Int(partners > 0) }),
+    users: words.words().map(word => User { word, forms: 1, partners }),
   }
 }
 

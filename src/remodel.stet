@@ -3,6 +3,7 @@ import ./affixes { Dictionary }
 import ./assembly { Plan }
 import ./bundles
 import ./changes
+import ./grid { Grid }
 import ./grouping
 import ./prefixing
 import ./word_list { WordList }
@@ -10,14 +11,13 @@ import ./word_list { WordList }
 fn search(list: WordList, max_groups: Size) -> Plan {
   full = changes.derive(list)
   lean = full.without_needless_stems()
-  gathered = bundles.gather(lean)
+  has_needless_stems = lean.stems.size < full.stems.size
+  gathered = bundles.gather(Grid.of_endings(lean))
   plan = grouping.plan(gathered, max_groups)
-  if plan.saving == bundles.possible_saving(gathered) or lean.stems.size == full.stems.size {
-    return plan
-  }
+  if plan.saving == bundles.possible_saving(gathered) or not has_needless_stems { return plan }
 
   // With too few groups, a stem that was left out may be the cheaper way to its forms.
-  rival = grouping.plan(bundles.gather(full), max_groups)
+  rival = grouping.plan(bundles.gather(Grid.of_endings(full)), max_groups)
   if rival.saving > plan.saving { rival } else { plan }
 }
 

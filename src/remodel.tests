@@ -196,7 +196,7 @@ test "the search asks only for what it may have, and saves what it counted" (
   limit: SmallLimit,
 ) {
   list = list_from(each(language(seed), language_with_participles(seed)))
-  gathered = bundles.gather(changes.derive(list))
+  gathered = bundles.gather(Grid.of_endings(changes.derive(list)))
   plan = search(list, limit)
   dictionary = remodel(list, limit)
 
