@@ -1,10 +1,9 @@
 // The search for a plan with prefixes.
 import ./assembly { Plan }
-import ./bundles
 import ./changes
 import ./kinds
 import ./paradigms { Language, Paradigm }
-import ./rationing
+import ./rationing { Ration }
 import ./word_list { SpellingId, WordList }
 
 fn spellings_of(paradigm: Paradigm) -> List<SpellingId> {
@@ -20,50 +19,55 @@ fn needless_stems(language: Language) -> Set<SpellingId> {
   Set.of(needless.map(id => stems[id].spelling))
 }
 
-// Takes away the combinations that `is_dropped` picks, and returns whether there were any.
-fn drop_combinations(edit language: Language, is_dropped: fn(Paradigm) -> Bool) -> Bool {
-  var has_dropped = false
+fn has_combination(paradigm: Paradigm) -> Bool { paradigm.combination is not none }
+
+fn without_combinations(take language: Language, is_dropped: fn(Paradigm) -> Bool) -> Language {
   for edit paradigm in language.paradigms {
-    if paradigm.combination is not none and is_dropped(paradigm) {
-      (paradigm.combination, has_dropped) = (none, true)
-    }
+    if is_dropped(paradigm) { paradigm.combination = none }
   }
 
-  has_dropped
+  language
 }
 
-fn plan(language: Language, left_out: Set<SpellingId>, max_groups: Size) -> Plan {
-  rationing.ration(kinds.gather(language, left_out), max_groups).plan
+// Whether the stem has a combination that was searched for, but that a plan had no use for.
+fn combines_in_vain(paradigm: Paradigm, combined: Set<Text>, left_out: Set<SpellingId>) -> Bool {
+  has_combination(paradigm)
+    and not combined.has(paradigm.word)
+    and not left_out.has(paradigm.spelling)
 }
 
-// Returns the plans that are worth trying. Only assembling them shows just what they save.
+fn search(language: Language, left_out: Set<SpellingId>, max_groups: Size) -> Ration {
+  rationing.ration(kinds.gather(language, left_out), max_groups)
+}
+
+// Returns the plans that are worth trying, in the order that settles a tie. Only assembling them
+// shows just what they save. They come from three versions of the language, each with fewer
+// combinations than the last: `full`, `pruned` and `uncombined`.
 pub fn plans(list: WordList, max_groups: Size) -> List<Plan> {
-  var language = paradigms.derive(list)
-  if language.paradigms.all(each => each.alone.prefixes.is_empty() and each.combination is none) {
+  full = paradigms.derive(list)
+  if full.paradigms.all(each => each.alone.prefixes.is_empty() and not has_combination(each)) {
     return []
   }
 
-  needless = needless_stems(language)
-  gathered = kinds.gather(language, needless)
-  first = rationing.ration(gathered, max_groups)
-  var found: List<Plan> = [first.plan]
-  if first.plan.saving == bundles.possible_saving(gathered) { return found }
+  needless = needless_stems(full)
+  Ration { plan, combined, saves_all } = take search(full, needless, max_groups)
+  var found: List<Plan> = [plan]
+  if saves_all { return found }
 
   // With too few groups, a combination that gets none only keeps its word out of other groups.
-  has_dropped = drop_combinations(
-    edit language,
-    each => not first.combined.has(each.word) and not needless.has(each.spelling),
-  )
-  if has_dropped {
-    found.push(plan(language, needless_stems(language), max_groups))
+  can_prune = full.paradigms.any(each => combines_in_vain(each, combined, needless))
+  pruned = without_combinations(full, each => combines_in_vain(each, combined, needless))
+  if can_prune {
+    found.push(search(pruned, needless_stems(pruned), max_groups).plan)
   }
 
   // A stem that was left out may be the cheaper way to its forms.
-  if not needless.is_empty() { found.push(plan(language, Set(), max_groups)) }
+  if not needless.is_empty() { found.push(search(pruned, Set(), max_groups).plan) }
 
   // It may even be best to combine nothing, since then no word needs both Y and N endings.
-  if drop_combinations(edit language, _ => true) {
-    found.push(plan(language, needless_stems(language), max_groups))
+  if pruned.paradigms.any(has_combination) {
+    uncombined = without_combinations(pruned, _ => true)
+    found.push(search(uncombined, needless_stems(uncombined), max_groups).plan)
   }
 
   found

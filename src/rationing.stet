@@ -4,7 +4,7 @@
 // each kind could use, and then drop the one that would be missed least, until few enough are left.
 import ./affixes { Entry, Group, Kind, Side }
 import ./assembly { Plan }
-import ./bundles { Bundle, User }
+import ./bundles { Bundle, User, possible_saving }
 import ./grouping
 
 // A group that a kind could have.
@@ -85,9 +85,11 @@ fn limits(by_kind: Map<Kind, List<Bundle>>, kept: [Draft], max_groups: Size) -> 
   found
 }
 
-// A plan, and the words whose combinations are expected to save something in it. Like the
-// bundles, the plan counts a combined form once at each side.
-pub data Ration { plan: Plan, combined: Set<Text> }
+pub data Ration {
+  plan: Plan,           // Like the bundles, it counts a combined form once at each side.
+  combined: Set<Text>,  // The words whose combinations are expected to save something in it.
+  saves_all: Bool,      // Whether it saves all that the bundles could.
+}
 
 pub fn ration(bundles: [Bundle], max_groups: Size) -> Ration {
   by_kind = bundles.group_by(bundle => bundle.kind)
@@ -119,5 +121,9 @@ pub fn ration(bundles: [Bundle], max_groups: Size) -> Ration {
   requests = groups_by_word.map((word, asked) => Entry { word, groups: asked })
   with_endings = parts_by_word(kept, :ending)
   combined = parts_by_word(kept, :prefix).keys().filter(word => with_endings.has(word))
-  Ration { plan: Plan { groups, requests, saving }, combined: Set.of(combined) }
+  Ration {
+    plan: Plan { groups, requests, saving },
+    combined: Set.of(combined),
+    saves_all: saving == possible_saving(bundles),
+  }
 }
