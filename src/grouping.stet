@@ -3,10 +3,14 @@ import ./affixes { Entry }
 import ./assembly { Plan }
 import ./bundles { Bundle, User, possible_saving, total_saving }
 import ./changes { Change }
-import ./sharing { SharedGroup }
+import ./sharing { HasRoom, SharedGroup, Tails }
 
 // The users of a bundle that have one tail. No condition can part them.
 data Cluster { tail: Text, users: List<User>, saving: Int }
+
+fn as_clusters(by_tail: Map<Text, List<User>>) -> List<Cluster> {
+  by_tail.map((tail, users) => Cluster { tail, users, saving: total_saving(users) })
+}
 
 fn clusters_of(bundle: Bundle) -> List<Cluster> {
   strip = sharing.longest_strip(bundle.changes)
@@ -15,31 +19,49 @@ fn clusters_of(bundle: Bundle) -> List<Cluster> {
     by_tail.get_or_insert(sharing.tail_of(user.word, strip, bundle.kind.side), []).push(user)
   }
 
-  by_tail.map((tail, users) => Cluster { tail, users, saving: total_saving(users) })
+  as_clusters(by_tail)
+}
+
+// Joins each cluster to the one whose tail it ends with. Otherwise they'd be booked in two groups,
+// though a bundle that's placed whole needs only one.
+fn joined_clusters_of(bundle: Bundle) -> List<Cluster> {
+  clusters = clusters_of(bundle)
+  tails = Set.of(clusters.map(cluster => cluster.tail))
+  var by_tail = Map<Text, List<User>>()
+  for cluster in clusters {
+    shortest = sharing.suffixes(cluster.tail).first_where(suffix => tails.has(suffix))
+      else panic("a tail ends with itself")
+    by_tail.get_or_insert(shortest, []).extend(cluster.users)
+  }
+
+  as_clusters(by_tail)
 }
 
 fn saving_in(group: SharedGroup, clusters: [Cluster]) -> Int {
   clusters.sum(cluster => if group.has_room_for(cluster.tail) { cluster.saving } else { 0 })
 }
 
+// Looks for room in one list of groups. A group never regains room, so the search for a tail goes
+// on from where it last stopped.
+type RoomFinder { full_before: Map<Text, Size> = Map() }
+
+// Returns the first group with room for this tail, or the number of groups if there's none.
+fn RoomFinder.first<G: HasRoom>(edit self, groups: [G], tail: Str) -> Size {
+  edit at = @full_before.get_or_insert(tail, 0)
+  while at < groups.size and not groups[at].has_room_for(tail) { at += 1 }
+  at
+}
+
 type Planner {
   groups: List<SharedGroup> = [],
   groups_by_word: Map<Text, List<Size>> = Map(),
   saving: Int = 0,
-  full_before: Map<Text, Size> = Map(),  // For a tail, no earlier group than this has room.
-}
-
-// Returns the first group with room for this tail, or the number of groups if there's none. A group
-// never regains room, so the search goes on from where it last stopped.
-fn Planner.first_with_room(edit self, tail: Str) -> Size {
-  edit at = @full_before.get_or_insert(tail, 0)
-  while at < @groups.size and not @groups[at].has_room_for(tail) { at += 1 }
-  at
+  finder: RoomFinder = RoomFinder {},
 }
 
 fn Planner.first_with_room_for_all(edit self, clusters: [Cluster]) -> Size? {
   var start = 0
-  for cluster in clusters { start = max(start, @first_with_room(cluster.tail)) }
+  for cluster in clusters { start = max(start, @finder.first(@groups, cluster.tail)) }
   for at in start..@groups.size {
     if clusters.all(cluster => @groups[at].has_room_for(cluster.tail)) { return at }
   }
@@ -57,7 +79,7 @@ fn Planner.place(edit self, at: Size, changes: [Change], clusters: [Cluster]) {
 
 // Places as much of a bundle as possible, a part at a time, in groups that are already in use.
 fn Planner.scatter(edit self, changes: [Change], take clusters: List<Cluster>) {
-  clusters.retain(cluster => @first_with_room(cluster.tail) < @groups.size)
+  clusters.retain(cluster => @finder.first(@groups, cluster.tail) < @groups.size)
   while not clusters.is_empty() {
     best = @groups.find_max_by(group => saving_in(group, clusters))
       else panic("some group has room for each of these")
@@ -101,13 +123,14 @@ fn book(
 
   waiting.sort_by(((_, cluster)) => -cluster.saving)
 
-  var room = Planner {}, booked = Map<(Size, Size), List<Cluster>>()
+  var groups = List<Tails>(), finder = RoomFinder {}
+  var booked = Map<(Size, Size), List<Cluster>>()
   for (id, cluster) in take waiting {
-    at = room.first_with_room(cluster.tail)
+    at = finder.first(groups, cluster.tail)
     if at == max_groups { continue }
 
-    if at == room.groups.size { room.groups.push(SharedGroup.new()) }
-    room.groups[at].add([], [cluster.tail])
+    if at == groups.size { groups.push(Tails.new()) }
+    groups[at].add(id, [cluster.tail])
     booked.get_or_insert((at, id), []).push(cluster)
   }
 
@@ -124,21 +147,6 @@ fn place_by_cluster(bundles: [Bundle], max_groups: Size) -> Planner {
   }
 
   planner
-}
-
-// Joins each cluster to the one whose tail it ends with. Otherwise they'd be booked in two groups,
-// though a bundle that's placed whole needs only one.
-fn joined_clusters_of(bundle: Bundle) -> List<Cluster> {
-  clusters = clusters_of(bundle)
-  tails = Set.of(clusters.map(cluster => cluster.tail))
-  var by_tail = Map<Text, List<User>>()
-  for cluster in clusters {
-    shortest = sharing.suffixes(cluster.tail).first_where(suffix => tails.has(suffix))
-      else panic("a tail ends with itself")
-    by_tail.get_or_insert(shortest, []).extend(cluster.users)
-  }
-
-  by_tail.map((tail, users) => Cluster { tail, users, saving: total_saving(users) })
 }
 
 // Estimates which users each group would serve, if these bundles were packed as tightly as can be.

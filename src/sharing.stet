@@ -57,36 +57,55 @@ pub fn suffixes(text: Str) -> List<Str> {
   found
 }
 
-data Part { changes: List<Change>, tails: List<Text> }
+pub trait HasRoom { has_room_for(self, tail: Str) -> Bool }
 
-// Which of a group's parts have a tail with some suffix.
+// Which of a group's bundles have a tail with some suffix.
 type Owner = one(Size) | several
 
-pub type SharedGroup {
-  parts: List<Part> = [],
-  tails: Set<Text> = Set(),
+// The tails in one group. They alone decide what it still has room for.
+pub type Tails {
+  whole: Set<Text> = Set(),
   owners: Map<Text, Owner> = Map(),  // For each suffix of each tail.
 }
 
+pub fn Tails.new() -> Tails { Tails {} }
+
+pub Tails is HasRoom {
+  fn has_room_for(self, tail: Str) -> Bool {
+    not @owners.has(tail)
+      and not any at in 0..=tail.size { tail.is_boundary(at) and @whole.has(tail[at..]) }
+  }
+}
+
+// `bundle` is any number that tells these tails' bundle from the group's others.
+pub fn Tails.add(edit self, bundle: Size, tails: [Text]) {
+  require tails.all(tail => @has_room_for(tail))
+
+  added = Owner.one(bundle)
+  for tail in tails {
+    @whole.add(tail)
+    for suffix in suffixes(tail) {
+      edit owner = @owners.get_or_insert(suffix, added)
+      if owner != added { owner = :several }
+    }
+  }
+}
+
+fn Tails.has_one_owner(self, suffix: Str) -> Bool { @owners[suffix] is :one(_) }
+
+// What one bundle has in a group.
+data Part { changes: List<Change>, tails: List<Text> }
+
+pub type SharedGroup { parts: List<Part> = [], tails: Tails = Tails {} }
+
 pub fn SharedGroup.new() -> SharedGroup { SharedGroup {} }
 
-pub fn SharedGroup.has_room_for(self, tail: Str) -> Bool {
-  not @owners.has(tail)
-    and not any at in 0..=tail.size { tail.is_boundary(at) and @tails.has(tail[at..]) }
+pub SharedGroup is HasRoom {
+  fn has_room_for(self, tail: Str) -> Bool { @tails.has_room_for(tail) }
 }
 
 pub fn SharedGroup.add(edit self, changes: [Change], tails: [Text]) {
-  require tails.all(tail => @has_room_for(tail))
-
-  part = Owner.one(@parts.size)
-  for tail in tails {
-    @tails.add(tail)
-    for suffix in suffixes(tail) {
-      edit owner = @owners.get_or_insert(suffix, part)
-      if owner != part { owner = :several }
-    }
-  }
-
+  @tails.add(@parts.size, tails)
   @parts.push(Part { changes, tails })
 }
 
@@ -98,11 +117,11 @@ fn letter_list(letters: Set<Char>) -> Text {
 // Returns the shortest conditions that match all of a part's words, and no other word of the group.
 fn SharedGroup.conditions(self, part: Part, side: Side) -> List<Condition> {
   strip = longest_strip(part.changes)
-  if @owners[turn(strip, side)] is :one(_) { return [Condition { text: strip }] }
+  if @tails.has_one_owner(turn(strip, side)) { return [Condition { text: strip }] }
 
   var letters_before = Map<Text, Set<Char>>()
   for tail in part.tails {
-    var rest = suffixes(tail).first_where(suffix => @owners[suffix] is :one(_))
+    var rest = suffixes(tail).first_where(suffix => @tails.has_one_owner(suffix))
       else panic("no other part's tail ends with this one")
     letter = rest.next_char() else panic("it's longer than the shared ending")
     letters_before.get_or_insert(rest, Set()).add(letter)
