@@ -2,7 +2,7 @@ import ./samples { list_of }
 
 // Describes each bundle, as in ">s y>ies: try=2 fly=2".
 fn gathered(paradigms: Str) -> List<Text> {
-  gather(Grid.of_endings(changes.derive(list_of(paradigms)))).map(bundle => {
+  gather(Grid.of_endings(changes.derive_endings(list_of(paradigms)))).map(bundle => {
     rules = bundle.changes.map(change => "{change.strip}>{change.add}")
     users = bundle.users.map(user => "{user.word}={user.saving()}")
     "{rules.join(" ")}: {users.join(" ")}"

@@ -48,8 +48,11 @@ fn choose_stem(list: WordList, base: Str, forms: [SpellingId]) -> SpellingId {
     else panic("a base word is listed with a form")
 }
 
+// A stem and all the forms that the list gives it, regular or not, in order.
+pub data ListedStem { spelling: SpellingId, forms: List<SpellingId> }
+
 // Words whose stems are spelled alike share an entry, so their forms are pooled.
-pub fn forms_by_stem(list: WordList) -> List<(SpellingId, List<SpellingId>)> {
+pub fn listed_stems(list: WordList) -> List<ListedStem> {
   var pooled = Map<SpellingId, List<SpellingId>>()
   for base, forms in list.forms_by_base {
     pooled.get_or_insert(choose_stem(list, base, forms), []).extend(forms)
@@ -60,23 +63,22 @@ pub fn forms_by_stem(list: WordList) -> List<(SpellingId, List<SpellingId>)> {
     forms.dedup()
   }
 
-  var stems = pooled.into_list()
-  stems.retain(((stem, _)) => hunspell.can_carry_groups(list.spelling(stem)))
-  stems.sort_by(((stem, _)) => list.spelling(stem))
+  var stems = List<ListedStem>()
+  for spelling, forms in take pooled { stems.push(ListedStem { spelling, forms }) }
+  stems.retain(stem => hunspell.can_carry_groups(list.spelling(stem.spelling)))
+  stems.sort_by(stem => list.spelling(stem.spelling))
   stems
 }
 
-pub fn derive(list: WordList) -> Derivation { derive_side(list, forms_by_stem(list), :ending) }
+pub fn derive_endings(list: WordList) -> Derivation {
+  derive_side(list, listed_stems(list), :ending)
+}
 
-pub fn derive_side(
-  list: WordList,
-  listed: [(SpellingId, List<SpellingId>)],
-  side: Side,
-) -> Derivation {
+pub fn derive_side(list: WordList, listed: [ListedStem], side: Side) -> Derivation {
   var stem_counts = Map<Change, Int>(), stems = List<Stem>()
-  for (spelling, forms) in listed {
-    var stem = Stem { word: list.spelling(spelling), spelling, inflections: [] }
-    for form in forms {
+  for each in listed {
+    var stem = Stem { word: list.spelling(each.spelling), spelling: each.spelling, inflections: [] }
+    for form in each.forms {
       change = change_between(stem.word, list.spelling(form), side) else continue
       id = stem_counts.position_or_insert(change, 0)
       stem_counts.value_at(id) += 1

@@ -3,7 +3,7 @@ import ./samples { list_of }
 // Describes each stem, as in "try y>ies".
 fn derived(paradigms: Str, side: Side = :ending) -> List<Text> {
   list = list_of(paradigms)
-  derivation = derive_side(list, forms_by_stem(list), side)
+  derivation = derive_side(list, listed_stems(list), side)
   derivation.stems.map(stem => {
     changes = stem.inflections.map(each => derivation.changes[each.change])
     stem.word + changes.map(change => " {change.strip}>{change.add}").join("")

@@ -1,6 +1,6 @@
 // Finds how each stem makes its forms when there are prefixes: by an ending, a prefix, or both.
 import ./affixes { Side }
-import ./changes { Change, Derivation, Inflection }
+import ./changes { Change, Derivation, Inflection, ListedStem }
 import ./word_list { SpellingId, WordList }
 
 pub data Inflections { prefixes: List<Inflection> = [], endings: List<Inflection> = [] }
@@ -132,8 +132,7 @@ fn combine(own: Inflections, pairs: [Pair], worth_of: fn(Pair) -> Int) -> Combin
 // ád to hád as well as by b to bh. We go by the way that the most stems have.
 fn paradigm_of(
   list: WordList,
-  stem: SpellingId,
-  forms: [SpellingId],
+  stem: ListedStem,
   own: Inflections,
   prefixes: Regular,
   endings: Regular,
@@ -152,9 +151,9 @@ fn paradigm_of(
     endings: own.endings.filter(each => ways[each.form].0 is :ending),
   }
 
-  pairs = find_pairs(list, forms, own, prefixes.changes)
+  pairs = find_pairs(list, stem.forms, own, prefixes.changes)
   combination = combine(own, pairs, pair => {
-    if pair.form == stem { return 0 }
+    if pair.form == stem.spelling { return 0 }
 
     // A form that can't be made in any other way outweighs all those that can.
     (_, rival) = ways.get(pair.form) else return pairs.size
@@ -165,22 +164,22 @@ fn paradigm_of(
     Int(count > rival)
   })
 
-  Paradigm { word: list.spelling(stem), spelling: stem, alone, combination }
+  Paradigm { word: list.spelling(stem.spelling), spelling: stem.spelling, alone, combination }
 }
 
 pub fn derive(list: WordList) -> Language {
-  stems = changes.forms_by_stem(list)
+  stems = changes.listed_stems(list)
   var prefixes = Regular(changes.derive_side(list, stems, :prefix))
   var endings = Regular(changes.derive_side(list, stems, :ending))
   var paradigms = List<Paradigm>()
-  for (stem, forms) in stems {
+  for stem in stems {
     own = Inflections {
-      prefixes: prefixes.take_inflections(stem),
-      endings: endings.take_inflections(stem),
+      prefixes: prefixes.take_inflections(stem.spelling),
+      endings: endings.take_inflections(stem.spelling),
     }
 
     if own != Inflections {} {
-      paradigms.push(paradigm_of(list, stem, forms, own, prefixes, endings))
+      paradigms.push(paradigm_of(list, stem, own, prefixes, endings))
     }
   }
 

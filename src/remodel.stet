@@ -9,7 +9,7 @@ import ./prefixing
 import ./word_list { WordList }
 
 fn search(list: WordList, max_groups: Size) -> Plan {
-  full = changes.derive(list)
+  full = changes.derive_endings(list)
   lean = full.without_needless_stems()
   has_needless_stems = lean.stems.size < full.stems.size
   gathered = bundles.gather(Grid.of_endings(lean))

@@ -180,7 +180,7 @@ test "with groups to spare, there's no entry that the others could do without" (
 
 test "with groups to spare, only stems and irregular forms have entries" (seed: u32) {
   list = list_from(language(seed))
-  stems = changes.derive(list).stems
+  stems = changes.derive_endings(list).stems
   words = Set.of(remodel(list, hunspell.max_groups).entries.map(entry => entry.word))
   for stem in stems {
     for each in stem.inflections {
@@ -196,7 +196,7 @@ test "the search asks only for what it may have, and saves what it counted" (
   limit: SmallLimit,
 ) {
   list = list_from(each(language(seed), language_with_participles(seed)))
-  gathered = bundles.gather(Grid.of_endings(changes.derive(list)))
+  gathered = bundles.gather(Grid.of_endings(changes.derive_endings(list)))
   plan = search(list, limit)
   dictionary = remodel(list, limit)
 
