@@ -3,13 +3,14 @@ import cli
 import io
 import system
 import ./affixes { Dictionary }
+import ./failures { Failure, Trouble, bad_line, not_printed, not_saved }
 import ./hunspell { Naming }
 import ./hunspell_reader
+import ./list_reader { read_list }
 import ./remodel { remodel, remodel_with_prefixes }
 import ./report { report }
 import ./saving { Destination }
 import ./warnings
-import ./word_list { WordList }
 
 // Remodels a full list of word forms as a Hunspell dictionary with shared rules.
 type Command =
@@ -46,95 +47,6 @@ fn BuildOptions.group_limit(self) -> Size {
 claim never uses files except [files.read, Destination.save]
 claim never uses Destination.save except [build]
 
-table Trouble  | exit_code: u8 {
-  bad_input    | 1
-  cannot_start | 2
-  write_failed | 3
-}
-
-type Failure { trouble: Trouble, message: Text }
-
-fn bad_line(file: cli.File, line_number: Int, message: Str) -> Failure {
-  Failure { trouble: :bad_input, message: "{file.text()}:{line_number}: {message}" }
-}
-
-// Whether the list has the forms and the labels of the lines that were read, and no others.
-spec fn is_as_read(list: WordList) -> Bool {
-  has_forms = every spelling: Text {
-    list.approved.has(spelling) == any io.Reader.read_line(_, _) returned next {
-      next is some(line) and word_list.line_approves(line, spelling)
-    }
-  }
-
-  has_labels = every label: Text {
-    every spelling: Text {
-      list.gives(label, spelling) == any io.Reader.read_line(_, _) returned next {
-        next is some(line) and word_list.line_gives(line, label, spelling)
-      }
-    }
-  }
-
-  has_forms and has_labels
-}
-
-// read_line doesn't say whether its line had a newline, so this looks first, and consumes nothing.
-fn has_newline_ahead(edit input: io.Reader) -> Bool {
-  claim input.position() == (old input).position()
-
-  var searched = 0
-  while input.fill(searched + 1) > searched {
-    if input.buffered()[searched..].has('\n') { return true }
-    searched = input.buffered().size
-  }
-
-  false
-}
-
-// Also returns the number of the last line, if that has a word and no newline.
-fn read_lines(file: cli.File) -> (WordList, Int?) {
-  // It reads to the end of the file, and passes over no line.
-  claim if succeeds {
-    last io.Reader.read_line returned none and is_as_read(result.0)
-  }
-
-  var input = io.reader(file.path()), list = WordList.new(), line_number = 0
-  var cut_line: Int? = none
-  loop {
-    invariant is_as_read(list)
-
-    has_newline = has_newline_ahead(edit input)
-    line = input.read_line() else break
-    line_number += 1
-    parsed = word_list.parse_line(line) catch problem {
-      fail bad_line(file, line_number, problem.message)
-    }
-
-    if parsed is some(listing) {
-      list.add(listing)
-      if not has_newline { cut_line = line_number }
-    }
-  }
-
-  (list, cut_line)
-}
-
-fn read_list(file: cli.File) -> (WordList, Int?) {
-  claim if succeeds {
-    last io.Reader.read_line returned none and is_as_read(result.0)
-  }
-
-  (list, cut_line) = read_lines(file) catch io.Error(error) {
-    fail Failure { trouble: :cannot_start, message: error.unquoted() }
-  }
-
-  // Hunspell can't load a dictionary with no entries.
-  if list.approved.is_empty() {
-    fail Failure { trouble: :bad_input, message: "{file.text()}: the list has no words" }
-  }
-
-  (list, cut_line)
-}
-
 // The proofs are about the Dictionary, so this checks that the files say just the same.
 fn write_checked(dictionary: Dictionary, naming: Naming) -> hunspell.Files {
   proved require dictionary.groups.size <= naming.max_groups
@@ -149,20 +61,20 @@ fn write_checked(dictionary: Dictionary, naming: Naming) -> hunspell.Files {
 fn build(file: cli.File, options: BuildOptions) {
   // The files that are saved read back as just the list's spellings, within the limit.
   claim before Destination.save(_, files) {
-    last read_list(file) returned (list, _)
+    last read_list(file) returned source
       and last hunspell_reader.read(files) returned saved
       and saved.groups.size <= options.max_groups
       and (not options.letters or saved.groups.size <= 52)
-      and every spelling: Text { saved.spells(spelling) == list.approved.has(spelling) }
+      and every spelling: Text { saved.spells(spelling) == source.list.approved.has(spelling) }
   }
 
   // They have fewer entries than they would without prefixes, or else are the same dictionary.
   claim before Destination.save(_, files) {
-    last read_list(file) returned (list, _)
+    last read_list(file) returned source
       and last hunspell_reader.read(files) returned saved
-      and (saved == remodel(list, options.group_limit())
+      and (saved == remodel(source.list, options.group_limit())
         or (options.prefixes
-          and saved.entries.size < remodel(list, options.group_limit()).entries.size))
+          and saved.entries.size < remodel(source.list, options.group_limit()).entries.size))
   }
 
   // Nothing is saved to a place that wasn't first found to be clear of the list.
@@ -172,10 +84,11 @@ fn build(file: cli.File, options: BuildOptions) {
 
   // A build succeeds only if it has saved the files, and printed the whole report on them.
   claim if succeeds {
-    last read_list(file) returned (list, _)
+    last read_list(file) returned source
       and last Destination.save(_, files) returned _
       and last write_checked(dictionary, options.naming()) returned files
-      and io.printed() == report(list, dictionary, options.group_limit(), options.prefixes).bytes
+      and io.printed()
+        == report(source.list, dictionary, options.group_limit(), options.prefixes).bytes
   }
 
   // It gives one warning for each thing that's amiss, and writes nothing else on standard error.
@@ -183,20 +96,21 @@ fn build(file: cli.File, options: BuildOptions) {
   claim never uses Log except [warn, io.lock]  // Destination.save silences the lock.
   claim if fails { warn never called }
   claim if succeeds {
-    last read_list(file) returned (list, cut_line)
+    last read_list(file) returned source
       and last Destination.save(_, files) returned _
       and last write_checked(dictionary, _) returned files
       and warn.calls.size
         == [
           warnings.fits_vim(files.aff),
           warnings.fits_vim(files.dic),
-          warnings.approves_enough_bases(list),
-          cut_line is none,
-          warnings.rules_pay_off(list, dictionary),
+          warnings.approves_enough_bases(source.list),
+          source.cut_line is none,
+          warnings.rules_pay_off(source.list, dictionary),
         ].count(is_fine => not is_fine)
   }
 
-  (list, cut_line) = read_list(file)
+  source = read_list(file)
+  list = source.list
   destination = Destination.new(options.out.path(), options.name)
   is_clash = destination.would_overwrite(file.path()) catch e { fail not_saved(e) }
   if is_clash {
@@ -217,7 +131,7 @@ fn build(file: cli.File, options: BuildOptions) {
   if warnings.long_line(destination.aff, files.aff) is some(warning) { warn(warning) }
   if warnings.long_line(destination.dic, files.dic) is some(warning) { warn(warning) }
   if warnings.wrong_columns(list) is some(warning) { warn(warning) }
-  if cut_line is some(line_number) { warn(warnings.cut_short(file.text(), line_number)) }
+  if source.cut_line is some(line_number) { warn(warnings.cut_short(source.name, line_number)) }
   if warnings.many_rules(list, dictionary) is some(warning) { warn(warning) }
 }
 
@@ -225,14 +139,6 @@ fn warn(warning: Str) {
   claim Log.line.calls.size == 1
 
   Log.line("affixer: warning: {system.unquoted_line(warning)}")
-}
-
-fn not_saved(error: io.Error) -> Failure {
-  Failure { trouble: :write_failed, message: "couldn't save: {error.unquoted()}" }
-}
-
-fn not_printed(error: io.Error) -> Failure {
-  Failure { trouble: :write_failed, message: "the output is incomplete: {error.unquoted()}" }
 }
 
 fn read_files(aff: cli.File, dic: cli.File) -> hunspell.Files {
