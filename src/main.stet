@@ -99,14 +99,7 @@ fn build(file: cli.File, options: BuildOptions) {
     last read_list(file) returned source
       and last Destination.save(_, files) returned _
       and last write_checked(dictionary, _) returned files
-      and warn.calls.size
-        == [
-          warnings.fits_vim(files.aff),
-          warnings.fits_vim(files.dic),
-          warnings.approves_enough_bases(source.list),
-          source.cut_line is none,
-          warnings.rules_pay_off(source.list, dictionary),
-        ].count(is_fine => not is_fine)
+      and warn.calls.size == warnings.count_amiss(source, dictionary, files)
   }
 
   source = read_list(file)
@@ -128,11 +121,7 @@ fn build(file: cli.File, options: BuildOptions) {
   destination.save(files) catch e { fail not_saved(e) }
   io.write_stdout(report(list, dictionary, limit, options.prefixes)) catch e { fail not_printed(e) }
 
-  if warnings.long_line(destination.aff, files.aff) is some(warning) { warn(warning) }
-  if warnings.long_line(destination.dic, files.dic) is some(warning) { warn(warning) }
-  if warnings.wrong_columns(list) is some(warning) { warn(warning) }
-  if source.cut_line is some(line_number) { warn(warnings.cut_short(source.name, line_number)) }
-  if warnings.many_rules(list, dictionary) is some(warning) { warn(warning) }
+  for warning in warnings.for_build(source, dictionary, files, destination) { warn(warning) }
 }
 
 fn warn(warning: Str) {
