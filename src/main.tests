@@ -5,6 +5,7 @@ import server/scenarios {
 }
 import sim
 import ./samples { language, language_with_prefixes }
+import ./hunspell_reader
 
 fn with_tool(scene: fn()) { scenarios.run(main, autostart: false, scene) }
 
