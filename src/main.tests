@@ -4,13 +4,49 @@ import server/scenarios {
   CommandResult, check_concurrent, main_host, read_file, run_command, set_disk_fault, write_file,
 }
 import sim
-import ./samples { language, language_with_prefixes }
+import ./samples { language, language_with_prefixes, text_from, text_of }
 import ./hunspell_reader
 
 fn with_tool(scene: fn()) { scenarios.run(main, autostart: false, scene) }
 
 fn refusal(exit_code: Int, message: Str) -> CommandResult {
   CommandResult { exit_code, stderr: "affixer: {message}\n" }
+}
+
+// Writes the list as list.tsv, and builds it in the folder out, which has to succeed.
+fn build_list(list: Str, options: Str = "") -> CommandResult {
+  write_file("list.tsv", list)
+  built = run_command("build list.tsv -o out {options}")
+  expect built.exit_code == 0
+  built
+}
+
+fn saved_pair() -> (Text?, Text?) { (read_file("out/words.aff"), read_file("out/words.dic")) }
+
+// The same, where a build has succeeded.
+fn built_pair() -> (Text, Text) {
+  (some(aff), some(dic)) = saved_pair() else panic("a build that succeeds saves both files")
+  (aff, dic)
+}
+
+fn expand_saved() -> CommandResult { run_command("expand out/words.aff out/words.dic") }
+
+fn different(texts: [Text]) -> List<Text> { Set.of(texts).keys().sorted() }
+
+// What expand should print for this list, which has no blank lines.
+fn spellings_in(list: Str) -> Text {
+  forms = list.lines().map(line => "{line.split('\t').get(1) else line}")
+  different(forms).map(form => "{form}\n").join("")
+}
+
+// Splits a row of the report.
+fn cells(row: Str) -> List<Text> {
+  row.split_text("  ").map(cell => "{cell.trim()}").filter(cell => cell != "")
+}
+
+// The figures of a report that has no labels, with spaces between them.
+fn figures(built: CommandResult) -> Text {
+  built.stdout.lines().map(row => cells(row)[1]).join(" ")
 }
 
 const plural_aff = "SET UTF-8\nFLAG num\n\nSFX 1 N 1\nSFX 1 0 s .\n"
@@ -114,8 +150,7 @@ test "expand says which file is wrong, and where" with scenarios {
 
 test "build writes every approved spelling, and no base word that isn't one" with scenarios {
   with_tool(() => {
-    write_file("list", "\u{feff}go\twent\r\n\r\nÉire\r\ngo\tgo\nw-\twent\nkm/h")
-    expect run_command("build list -o out --name en").exit_code == 0
+    _ = build_list("\u{feff}go\twent\r\n\r\nÉire\r\ngo\tgo\nw-\twent\nkm/h", "--name en")
     expect read_file("out/en.aff") == "SET UTF-8\nFLAG num\n"
     expect read_file("out/en.dic") == "4\ngo\nkm\\/h\nwent\nÉire\n"
   })
@@ -140,12 +175,9 @@ test "build reports what it saved, and the labels that it lost" with scenarios {
 
     """
 
+  list = "cat\tcat\tN;SG\ncat\tcats\tN;PL\ndog\ndog\tdogs\tN;PL\nox\toxen\tN;PL\nox\toxes\tN;PL\n"
   with_tool(() => {
-    write_file(
-      "list",
-      "cat\tcat\tN;SG\ncat\tcats\tN;PL\ndog\ndog\tdogs\tN;PL\nox\toxen\tN;PL\nox\toxes\tN;PL\n",
-    )
-    expect run_command("build list -o out --max-groups 5")
+    expect build_list(list, "--max-groups 5")
       == CommandResult { stdout, stderr: columns_warning("1 of 3") }
   })
 }
@@ -153,16 +185,13 @@ test "build reports what it saved, and the labels that it lost" with scenarios {
 test "build reports a label whole, however long it is" with scenarios {
   label = each("V;IND;PST;3;SG", "3ª persona del pretérito", "V;".repeat(200))
   with_tool(() => {
-    write_file("list", "amar\tamó\t{label}\n")
-    expect run_command("build list -o out").stdout.ends_with("\n{label}          1  amó\n")
+    expect build_list("amar\tamó\t{label}\n").stdout.ends_with("\n{label}          1  amó\n")
   })
 }
 
 const labels: List<Text> = ["", "N", "n", "N;PL", "V;IND;PST;3;SG", "V;IND;PST;3;PL", "3ª persona"]
 
 data Line { base: Text, form: Text, label: Text }
-
-fn different(texts: [Text]) -> List<Text> { Set.of(texts).keys().sorted() }
 
 // The report's cells, worked out from the list's lines and the two files alone.
 fn expected_report(
@@ -202,10 +231,6 @@ fn expected_report(
   rows
 }
 
-fn cells(row: Str) -> List<Text> {
-  row.split_text("  ").map(cell => "{cell.trim()}").filter(cell => cell != "")
-}
-
 type SmallLimit = Int where 0 <= it <= 12
 
 test "the report agrees with the list and the files" (seed: u32, limit: SmallLimit) with scenarios {
@@ -217,27 +242,14 @@ test "the report agrees with the list and the files" (seed: u32, limit: SmallLim
     lines.push(Line { base, form, label: labels[rng.below(label_count)] })
   }
 
+  list = lines.map(line => "{line.base}\t{line.form}\t{line.label}\n").join("")
+  option = if with_prefixes { "--prefixes" } else { "" }
   with_tool(() => {
-    write_file("list", lines.map(line => "{line.base}\t{line.form}\t{line.label}\n").join(""))
-    option = if with_prefixes { "--prefixes" } else { "" }
-    built = run_command("build list -o out --max-groups {limit} {option}")
-    expect built.exit_code == 0
-
-    (some(aff), some(dic)) = saved_pair() else panic("a build that succeeds saves both files")
+    built = build_list(list, "--max-groups {limit} {option}")
+    (aff, dic) = built_pair()
     expect built.stdout.lines().map(cells) == expected_report(lines, aff, dic, limit, with_prefixes)
-    expect run_command("expand out/words.aff out/words.dic").stdout
-      == different(lines.map(line => line.form)).map(form => "{form}\n").join("")
+    expect expand_saved().stdout == spellings_in(list)
   })
-}
-
-// Turns paradigms such as "go goes; cat cats" into a list. The first word of each is its base.
-fn list_text(paradigms: Str) -> Text {
-  lines = paradigms.split(';').list().flat_map(paradigm => {
-    forms = paradigm.words().list()
-    forms.map(form => "{forms[0]}\t{form}\n")
-  })
-
-  lines.join("")
 }
 
 const czech = "dělat dělám děláš nedělat nedělám neděláš; volat volám voláš nevolat nevolám nevoláš"
@@ -259,8 +271,7 @@ test "with prefixes, a word and all of its combined forms take one entry" with s
     """
 
   with_tool(() => {
-    write_file("list", list_text(czech))
-    expect run_command("build list -o out --prefixes") == CommandResult { stdout }
+    expect build_list(text_of(czech), "--prefixes") == CommandResult { stdout }
     expect saved_pair()
       == (
         "SET UTF-8\nFLAG num\n\nSFX 1 Y 2\nSFX 1 at ám at\nSFX 1 at áš at\n\nPFX 2 Y 1\nPFX 2 0 ne .\n",
@@ -269,25 +280,18 @@ test "with prefixes, a word and all of its combined forms take one entry" with s
   })
 }
 
-fn figures(built: CommandResult) -> Text {
-  built.stdout.lines().map(row => cells(row)[1]).join(" ")
-}
-
-// Builds with prefixes, checks what the files expand to, and returns the figures of the report.
-fn figures_with_prefixes(paradigms: Str, options: Str = "") -> Text {
-  write_file("list", list_text(paradigms))
-  built = run_command("build list -o out --prefixes {options}")
-  expect built.exit_code == 0
-  expect run_command("expand out/words.aff out/words.dic").stdout
-    == different(paradigms.replace(";", "").words().map(word => "{word}\n")).join("")
-
+// Checks that the saved files expand to just the list's forms, and returns the report's figures.
+fn figures_if_exact(paradigms: Str, options: Str) -> Text {
+  list = text_of(paradigms)
+  built = build_list(list, options)
+  expect expand_saved().stdout == spellings_in(list)
   figures(built)
 }
 
 test "under a tight limit, a word with a gap gives up its prefix for its endings" with scenarios {
   with_gap = "{czech}; udělat udělám uděláš neudělat neuděláš"
   with_tool(() => {
-    expect figures_with_prefixes(with_gap, "--max-groups 2") == "17 5 3 2 12 2 1 2 3 0 0"
+    expect figures_if_exact(with_gap, "--prefixes --max-groups 2") == "17 5 3 2 12 2 1 2 3 0 0"
     expect read_file("out/words.dic") == "5\ndělat/1,2\nneudělat\nneuděláš\nudělat/1\nvolat/1,2\n"
   })
 }
@@ -296,28 +300,27 @@ const adjectives = "mladý mladá mladší nemladý nemladá; starý stará star
 
 test "a prefix may go with only some of the endings" with scenarios {
   with_tool(() => {
-    expect figures_with_prefixes(adjectives) == "10 2 2 0 8 3 1 65,000 3 0 0"
+    expect figures_if_exact(adjectives, "--prefixes") == "10 2 2 0 8 3 1 65,000 3 0 0"
   })
 }
 
 test "a prefix that never acts alone, or that one word has, makes no rule" with scenarios {
   german = "machen macht gemacht; sagen sagt gesagt; gut ungut"
   with_tool(() => {
-    expect figures_with_prefixes(german) == "8 6 2 4 2 1 0 65,000 1 0 0"
+    expect figures_if_exact(german, "--prefixes") == "8 6 2 4 2 1 0 65,000 1 0 0"
   })
 }
 
 test "a prefix takes the only group if it saves more than an ending" with scenarios {
   mixed = "bád bhád; bó bhó; bean bhean; cat cats; dog dogs"
   with_tool(() => {
-    expect figures_with_prefixes(mixed, "--max-groups 1") == "10 7 3 4 3 1 1 1 1 0 0"
+    expect figures_if_exact(mixed, "--prefixes --max-groups 1") == "10 7 3 4 3 1 1 1 1 0 0"
   })
 }
 
 test "without the option, prefixed forms stay whole" with scenarios {
   with_tool(() => {
-    write_file("list", list_text("bád bhád; bó bhó"))
-    expect not run_command("build list -o out").stdout.contains("prefixes")
+    expect not build_list(text_of("bád bhád; bó bhó")).stdout.contains("prefixes")
     expect saved_pair() == ("SET UTF-8\nFLAG num\n", "4\nbhád\nbhó\nbád\nbó\n")
   })
 }
@@ -337,10 +340,10 @@ test "with letters, build writes rules that serve another dictionary too" with s
 
     """
 
+  list = text_of("cat cats; dog dogs; mouse mice")
   with_tool(() => {
-    write_file("list", list_text("cat cats; dog dogs; mouse mice"))
     write_file("mine.dic", "2\nbird/A\nfish\n")
-    expect run_command("build list -o out --letters --max-groups 26") == CommandResult { stdout }
+    expect build_list(list, "--letters --max-groups 26") == CommandResult { stdout }
     expect saved_pair()
       == ("SET UTF-8\n\nSFX A N 1\nSFX A 0 s .\n", "4\ncat/A\ndog/A\nmice\nmouse\n")
     expect run_command("expand out/words.aff mine.dic")
@@ -350,14 +353,14 @@ test "with letters, build writes rules that serve another dictionary too" with s
 
 test "prefix groups have letters too" with scenarios {
   with_tool(() => {
-    expect figures_with_prefixes(adjectives, "--letters --max-groups 26")
+    expect figures_if_exact(adjectives, "--prefixes --letters --max-groups 26")
       == "10 2 2 0 8 3 1 26 3 0 0"
     expect read_file("out/words.dic") == "2\nmladý/ABC\nstarý/ABC\n"
   })
 }
 
 // Each class has two words and an ending of its own. They all end alike, so no group can be shared.
-fn separate_classes(count: Size) -> Text {
+fn classes_ending_alike(count: Size) -> Text {
   List
     .filled_by(count, class => "a{class}oo a{class}oox{class}; b{class}oo b{class}oox{class}")
     .join("; ")
@@ -370,7 +373,7 @@ test "when the letters run out, the forms that are left stay whole" with scenari
   groups = min(count, allowed)
   (stems, whole) = (2 * groups, 4 * (count - groups))
   with_tool(() => {
-    expect figures_with_prefixes(separate_classes(count), "--letters {option}")
+    expect figures_if_exact(classes_ending_alike(count), "--prefixes --letters {option}")
       == "{4 * count} {stems + whole} {stems} {whole} {stems} {groups} 0 {allowed} {groups} 0 0"
   })
 }
@@ -405,17 +408,16 @@ type AnyLimit = Int where 0 <= it <= 70
 test "letters change only the names, under a limit of 52 at most" (seed: u32, limit: AnyLimit)
     with scenarios {
   option = each("", "--prefixes")
-  lines = language_with_prefixes(seed).map(((base, form)) => "{base}\t{form}\n")
+  list = text_from(language_with_prefixes(seed)) + text_of(classes_ending_alike(1 + Int(seed) % 60))
   with_tool(() => {
-    write_file("list", lines.join("") + list_text(separate_classes(1 + Int(seed) % 60)))
-    numbered = run_command("build list -o out --max-groups {min(limit, 52)} {option}")
-    expanded = run_command("expand out/words.aff out/words.dic")
-    expect numbered.exit_code == 0 and expanded.exit_code == 0
+    numbered = build_list(list, "--max-groups {min(limit, 52)} {option}")
+    expanded = expand_saved()
+    expect expanded.exit_code == 0
 
-    (some(aff), some(dic)) = saved_pair() else panic("a build that succeeds saves both files")
-    expect run_command("build list -o out --letters --max-groups {limit} {option}") == numbered
+    (aff, dic) = built_pair()
+    expect build_list(list, "--letters --max-groups {limit} {option}") == numbered
     expect saved_pair() == with_letters(aff, dic)
-    expect run_command("expand out/words.aff out/words.dic") == expanded
+    expect expand_saved() == expanded
   })
 }
 
@@ -431,7 +433,7 @@ test "build refuses a bad list or bad options, and writes nothing" with scenario
       expect run_command("build good -o out {option}").exit_code == 2
     }
 
-    expect read_file("out/words.aff") is none and read_file("out/words.dic") is none
+    expect saved_pair() == (none, none)
   })
 }
 
@@ -467,13 +469,10 @@ test "build never overwrites the list" with scenarios {
 const nouns = "cat\ncat\tcats\ndog\ndog\tdogs\n"
 const verbs = "jump\njump\tjumped\nwalk\nwalk\twalked\n"
 
-fn saved_pair() -> (Text?, Text?) { (read_file("out/words.aff"), read_file("out/words.dic")) }
-
 test "a full disk leaves the old files, and is reported" with scenarios {
   with_tool(() => {
-    write_file("nouns", nouns)
+    _ = build_list(nouns)
     write_file("verbs", verbs)
-    expect run_command("build nouns -o out").exit_code == 0
     old_pair = saved_pair()
 
     set_disk_fault(:full)
@@ -486,9 +485,8 @@ test "a full disk leaves the old files, and is reported" with scenarios {
 
 test "a disk with room for the rules alone leaves the old files, and no drafts" with scenarios {
   with_tool(() => {
-    write_file("nouns", nouns)
+    _ = build_list(nouns)
     write_file("verbs", verbs + "a".repeat(50_000))
-    expect run_command("build nouns -o out").exit_code == 0
     old_pair = saved_pair()
 
     main_host().edit_disk((edit disk) => disk.free_bytes = 20_000)
@@ -501,19 +499,18 @@ test "a disk with room for the rules alone leaves the old files, and no drafts" 
 
 test "whatever fails, a dictionary is only ever beside its own rules" with scenarios {
   with_tool(() => {
-    write_file("nouns", nouns)
-    write_file("verbs", verbs)
-    expect run_command("build verbs -o out").exit_code == 0
+    _ = build_list(verbs)
     new_pair = saved_pair()
-    expect run_command("build nouns -o out").exit_code == 0
+    _ = build_list(nouns)
     old_pair = saved_pair()
 
+    write_file("verbs", verbs)
     exit_code = simulate(() => run_command("build verbs -o out").exit_code)
     expect saved_pair() == new_pair
       or (exit_code != 0 and (saved_pair() == old_pair or saved_pair().1 is none))
     expect read_file("verbs") == verbs
 
-    expect run_command("build verbs -o out").exit_code == 0
+    _ = build_list(verbs)
     expect saved_pair() == new_pair
     expect read_file("out/words.aff.draft") is none and read_file("out/words.dic.draft") is none
   })
@@ -529,52 +526,39 @@ test "two builds at once act as if one ran after the other" with scenarios {
 
 test "expand never pairs one build's rules with the next one's dictionary" with scenarios {
   with_tool(() => {
-    write_file("nouns", nouns)
+    _ = build_list(nouns)
     write_file("verbs", verbs)
-    expect run_command("build nouns -o out").exit_code == 0
     check_concurrent("expand out/words.aff out/words.dic", "build verbs -o out", busy: [
       "was replaced",
     ])
   })
 }
 
-// Returns what expand prints for this list, once it's built.
-fn build_list(lines: Str) -> Text {
-  write_file("list", lines)
-  expect run_command("build list -o out").exit_code == 0
-  different(lines.lines().map(line => "{line.cut('\t').1 else line}\n")).join("")
-}
-
 test "whatever is built while expand is paused, it prints one whole list or nothing"
     with scenarios {
   lists: List<Text> = [nouns, verbs, nouns + verbs, "ox\n"]
   with_tool(() => {
-    var expansions: List<Text> = [build_list(lists[each(0..4)])]
+    var built: List<Text> = [lists[each(0..4)]]
+    _ = build_list(built[0])
+
     (next, build_count, operation) = (each(0..4), each(1, 2), each(1..=12))
+    later = List.filled_by(build_count, count => lists[(next + count) % 4])
     (expanded, meanwhile) = sim.pause_at_file_operation(
       operation,
       1m,
-      () => run_command("expand out/words.aff out/words.dic"),
-      _ => List.filled_by(build_count, build => build_list(lists[(next + build) % 4])),
+      () => expand_saved(),
+      _ => later.map(list => build_list(list)),
     )
 
     if operation == 12 { expect meanwhile is none }  // So no operation was left out.
 
-    expansions.append(meanwhile else [])
+    if meanwhile is not none { built.append(later) }
     if expanded.exit_code == 0 or meanwhile is none {
-      expect expansions.has(expanded.stdout)
+      expect built.map(list => spellings_in(list)).has(expanded.stdout)
     } else {
       expect expanded == refusal(2, "out/words.dic: it was replaced while it was being read")
     }
   })
-}
-
-// Builds this list, which has to succeed, and returns what the build wrote on standard error.
-fn warnings_for(list: Str, options: Str = "") -> Text {
-  write_file("list.tsv", list)
-  built = run_command("build list.tsv -o out {options}")
-  expect built.exit_code == 0
-  built.stderr
 }
 
 fn long_line_warning(place: Str) -> Text {
@@ -584,9 +568,8 @@ fn long_line_warning(place: Str) -> Text {
 test "build warns of the first line that's too long for Vim, and still writes it" with scenarios {
   list = "{"a".repeat(499)}\n{"é".repeat(250)}\n{"ž".repeat(260)}\n"
   with_tool(() => {
-    write_file("list.tsv", list)
-    built = run_command("build list.tsv -o out")
-    expect built.exit_code == 0 and built.stderr == long_line_warning("out/words.dic:3")
+    built = build_list(list)
+    expect built.stderr == long_line_warning("out/words.dic:3")
     expect figures(built) == "3 3 0 3 0 0 65,000 0 0 0"
     expect read_file("out/words.dic") == "3\n{list}"
   })
@@ -595,15 +578,17 @@ test "build warns of the first line that's too long for Vim, and still writes it
 test "each file with a long line gets a warning, and the rules come first" with scenarios {
   ending = "s".repeat(488)  // The rest of its rule takes 10 bytes.
   with_tool(() => {
-    expect warnings_for(list_text("a a{ending}s; b b{ending}s")) == ""
-    expect warnings_for(list_text("a a{ending}ss; b b{ending}ss; {"c".repeat(500)}"), "--name en")
+    expect build_list(text_of("a a{ending}s; b b{ending}s")).stderr == ""
+
+    list = text_of("a a{ending}ss; b b{ending}ss; {"c".repeat(500)}")
+    expect build_list(list, "--name en").stderr
       == long_line_warning("out/en.aff:5") + long_line_warning("out/en.dic:4")
   })
 }
 
 // What a build should warn of, worked out from the list's text and the two saved files alone.
 fn expected_warnings(list: Str) -> Text {
-  (some(aff), some(dic)) = saved_pair() else panic("a build that succeeds saves both files")
+  (aff, dic) = built_pair()
   var warnings = ""
   for (name, text) in [("aff", aff), ("dic", dic)] {
     for at, line in text.split('\n').list() {
@@ -636,13 +621,9 @@ fn expected_warnings(list: Str) -> Text {
 
 fn check_warnings(list: Str, options: Str) {
   with_tool(() => {
-    warnings = warnings_for(list, options)
+    warnings = build_list(list, options).stderr
     expect warnings == expected_warnings(list)
   })
-}
-
-fn lines_text(lines: [(Text, Text)]) -> Text {
-  lines.map(((base, form)) => "{base}\t{form}\n").join("")
 }
 
 // Accents, escaped slashes, groups and conditions decide which of these lines are too long.
@@ -654,7 +635,7 @@ test "lines of about 500 bytes get just the warnings that they should" (seed: u3
     if base == form and rng.chance(0.3) { lines.push((base, form + ending)) }
   }
 
-  check_warnings(lines_text(lines) + "a\n", each("", "--prefixes --letters --max-groups 3"))
+  check_warnings(text_from(lines) + "a\n", each("", "--prefixes --letters --max-groups 3"))
 }
 
 test "a build that has to wait long for another says nothing of it" with scenarios {
@@ -683,18 +664,17 @@ fn columns_warning(counts: Str) -> Text {
 
 test "build warns of a list with the wrong columns" with scenarios {
   with_tool(() => {
-    write_file("list.tsv", "cat\tcat\ncats\tcat\ndog\tdog\ndogs\tdog\n")
-    built = run_command("build list.tsv -o out")
-    expect built.exit_code == 0 and built.stderr == columns_warning("2 of 4")
+    built = build_list("cat\tcat\ncats\tcat\ndog\tdog\ndogs\tdog\n")
+    expect built.stderr == columns_warning("2 of 4")
     expect figures(built) == "2 2 0 2 0 0 65,000 0 2 0"
-    expect warnings_for("cat\tN;SG\ncats\tN;PL\n") == columns_warning("2 of 2")
+    expect build_list("cat\tN;SG\ncats\tN;PL\n").stderr == columns_warning("2 of 2")
   })
 }
 
 test "exactly a quarter of the different base words may be unapproved" with scenarios {
   with_tool(() => {
-    expect warnings_for("a\nb\nc\nd-\tda\nd-\tde\nd-\tdi\n") == ""
-    expect warnings_for("a\na\na\tan\nb\nd-\tda\n") == columns_warning("1 of 3")
+    expect build_list("a\nb\nc\nd-\tda\nd-\tde\nd-\tdi\n").stderr == ""
+    expect build_list("a\na\na\tan\nb\nd-\tda\n").stderr == columns_warning("1 of 3")
   })
 }
 
@@ -706,7 +686,7 @@ test "lines with their columns swapped get just the warnings that they should" (
     if rng.chance(share_swapped) { (form, base) } else { (base, form) }
   })
 
-  check_warnings(lines_text(lines) + "a\n", "")
+  check_warnings(text_from(lines) + "a\n", "")
 }
 
 fn cut_warning(line_number: Int) -> Text {
@@ -716,12 +696,10 @@ fn cut_warning(line_number: Int) -> Text {
 
 test "build warns of a last line with no newline, and still uses it" with scenarios {
   with_tool(() => {
-    write_file("list.tsv", "city\tcity\n\ncity\tcit")
-    built = run_command("build list.tsv -o out")
-    expect built.exit_code == 0 and built.stderr == cut_warning(3)
+    built = build_list("city\tcity\n\ncity\tcit")
+    expect built.stderr == cut_warning(3)
     expect figures(built) == "2 2 0 2 0 0 65,000 0 0 0"
-    expect run_command("expand out/words.aff out/words.dic")
-      == CommandResult { stdout: "cit\ncity\n" }
+    expect expand_saved() == CommandResult { stdout: "cit\ncity\n" }
   })
 }
 
@@ -758,31 +736,26 @@ const gappy_nouns = "dog doga dogam dogami; bag bagam bagech bagem; tap tapech t
 
 test "build warns of more rules than entries saved, but not of as many" with scenarios {
   with_tool(() => {
-    write_file("list.tsv", list_text(gappy_nouns))
-    more = run_command("build list.tsv -o out --max-groups 2")
-    expect more.exit_code == 0 and more.stderr == rules_warning("14 rules", "13 entries")
+    more = build_list(text_of(gappy_nouns), "--max-groups 2")
+    expect more.stderr == rules_warning("14 rules", "13 entries")
     expect figures(more) == "18 5 5 0 13 2 2 14 0 0"
 
-    write_file(
-      "list.tsv",
-      list_text("lip lipam lipami lipech; rug rugam rugami rugem; dog dogech dogem"),
-    )
-    equal = run_command("build list.tsv -o out --max-groups 2")
-    expect equal.exit_code == 0 and equal.stderr == ""
+    fuller = "lip lipam lipami lipech; rug rugam rugami rugem; dog dogech dogem"
+    equal = build_list(text_of(fuller), "--max-groups 2")
+    expect equal.stderr == ""
     expect figures(equal) == "11 3 3 0 8 2 2 8 0 0"
   })
 }
 
 // Returns a list that deserves every warning, under a limit of two groups.
 fn list_with_everything_amiss() -> Text {
-  long_words =
-    list_text(gappy_nouns.replace("ech", "ech" + "o".repeat(495)) + "; {"x".repeat(500)}")
+  long_words = text_of(gappy_nouns.replace("ech", "ech" + "o".repeat(495)) + "; {"x".repeat(500)}")
   long_words + "a\tb\nc\td\ne\tf"
 }
 
 test "a build gives every warning that applies, in order" with scenarios {
   with_tool(() => {
-    expect warnings_for(list_with_everything_amiss(), "--max-groups 2")
+    expect build_list(list_with_everything_amiss(), "--max-groups 2").stderr
       == long_line_warning("out/words.aff:6")
         + long_line_warning("out/words.dic:10")
         + columns_warning("3 of 9")
@@ -814,5 +787,5 @@ test "words with gaps get just the warnings that they should" (seed: u32) with s
     }
   }
 
-  check_warnings(lines_text(lines), "--max-groups 2 {each("", "--prefixes", "--letters")}")
+  check_warnings(text_from(lines), "--max-groups 2 {each("", "--prefixes", "--letters")}")
 }

@@ -2,19 +2,33 @@
 import random
 import ./word_list { Listing, WordList }
 
-// Reads paradigms such as "go goes went; cat cats". The first word of each is its base, and is
-// approved unless it ends in a dash.
-pub fn list_of(paradigms: Str) -> WordList {
-  var list = WordList.new()
+// Reads paradigms such as "go goes went; cat cats", and returns each line's base word and form. The
+// first word of each is its base, and is approved unless it ends in a dash.
+pub fn lines_of(paradigms: Str) -> List<(Text, Text)> {
+  var lines = List<(Text, Text)>()
   for paradigm in paradigms.split(';') {
     base = paradigm.words().first() else continue
     for form in paradigm.words() {
-      if not form.ends_with("-") { list.add(Listing { base, form }) }
+      if not form.ends_with("-") { lines.push((base, form)) }
     }
   }
 
+  lines
+}
+
+pub fn list_from(lines: [(Text, Text)]) -> WordList {
+  var list = WordList.new()
+  for (base, form) in lines { list.add(Listing { base, form }) }
   list
 }
+
+// Writes the lines as a list's file has them.
+pub fn text_from(lines: [(Text, Text)]) -> Text {
+  lines.map(((base, form)) => "{base}\t{form}\n").join("")
+}
+
+pub fn list_of(paradigms: Str) -> WordList { list_from(lines_of(paradigms)) }
+pub fn text_of(paradigms: Str) -> Text { text_from(lines_of(paradigms)) }
 
 const plain_letters: List<Text> = ["a", "b", "é", "è", "A", "e\u{301}"]
 const awkward_letters: List<Text> = ["a", "é", "0", ".", "/", "\\", "[", "]", "^", "-", " a", "#"]
@@ -80,10 +94,4 @@ pub fn language_with_prefixes(seed: u32) -> List<(Text, Text)> {
   }
 
   lines
-}
-
-pub fn list_from(lines: [(Text, Text)]) -> WordList {
-  var list = WordList.new()
-  for (base, form) in lines { list.add(Listing { base, form }) }
-  list
 }
