@@ -5,155 +5,47 @@ import server/scenarios {
 }
 import sim
 import ./samples { language, language_with_prefixes, text_from, text_of }
-import ./hunspell_reader
 
-fn with_tool(scene: fn()) { scenarios.run(main, autostart: false, scene) }
+pub fn with_tool(scene: fn()) { scenarios.run(main, autostart: false, scene) }
 
-fn refusal(exit_code: Int, message: Str) -> CommandResult {
+pub fn refusal(exit_code: Int, message: Str) -> CommandResult {
   CommandResult { exit_code, stderr: "affixer: {message}\n" }
 }
 
 // Writes the list as list.tsv, and builds it in the folder out, which has to succeed.
-fn build_list(list: Str, options: Str = "") -> CommandResult {
+pub fn build_list(list: Str, options: Str = "") -> CommandResult {
   write_file("list.tsv", list)
   built = run_command("build list.tsv -o out {options}")
   expect built.exit_code == 0
   built
 }
 
-fn saved_pair() -> (Text?, Text?) { (read_file("out/words.aff"), read_file("out/words.dic")) }
+pub fn saved_pair() -> (Text?, Text?) { (read_file("out/words.aff"), read_file("out/words.dic")) }
 
 // The same, where a build has succeeded.
-fn built_pair() -> (Text, Text) {
+pub fn built_pair() -> (Text, Text) {
   (some(aff), some(dic)) = saved_pair() else panic("a build that succeeds saves both files")
   (aff, dic)
 }
 
-fn expand_saved() -> CommandResult { run_command("expand out/words.aff out/words.dic") }
+pub fn expand_saved() -> CommandResult { run_command("expand out/words.aff out/words.dic") }
 
-fn different(texts: [Text]) -> List<Text> { Set.of(texts).keys().sorted() }
+pub fn different(texts: [Text]) -> List<Text> { Set.of(texts).keys().sorted() }
 
 // What expand should print for this list, which has no blank lines.
-fn spellings_in(list: Str) -> Text {
+pub fn spellings_in(list: Str) -> Text {
   forms = list.lines().map(line => "{line.split('\t').get(1) else line}")
   different(forms).map(form => "{form}\n").join("")
 }
 
 // Splits a row of the report.
-fn cells(row: Str) -> List<Text> {
+pub fn cells(row: Str) -> List<Text> {
   row.split_text("  ").map(cell => "{cell.trim()}").filter(cell => cell != "")
 }
 
 // The figures of a report that has no labels, with spaces between them.
-fn figures(built: CommandResult) -> Text {
+pub fn figures(built: CommandResult) -> Text {
   built.stdout.lines().map(row => cells(row)[1]).join(" ")
-}
-
-const plural_aff = "SET UTF-8\nFLAG num\n\nSFX 1 N 1\nSFX 1 0 s .\n"
-
-test "expand prints each spelling once, in order" with scenarios {
-  with_tool(() => {
-    write_file("a.aff", plural_aff)
-    write_file("a.dic", "3\ndog/1\ncat/1\ncats\n")
-    expect run_command("expand a.aff a.dic") == CommandResult { stdout: "cat\ncats\ndog\ndogs\n" }
-  })
-}
-
-test "expand reads prefix groups, and prints the combined forms" with scenarios {
-  aff = """
-    SET UTF-8
-    FLAG num
-
-    PFX 1 Y 1
-    PFX 1 0 un .
-
-    SFX 2 Y 1
-    SFX 2 0 s .
-
-    SFX 3 N 1
-    SFX 3 0 ed .
-
-    PFX 4 N 1
-    PFX 4 0 re .
-
-    PFX 5 Y 2
-    PFX 5 b bh b[aá]
-    PFX 5 c g c
-
-    """
-
-  with_tool(() => {
-    write_file("x.aff", aff)
-    write_file("x.dic", "4\nbád/5\nbó/5\nc/2,5\nlock/1,2,3,4\n")
-    expect run_command("expand x.aff x.dic") == CommandResult {
-      stdout: "bhád\nbád\nbó\nc\ncs\ngs\nlock\nlocked\nlocks\nrelock\nunlock\nunlocks\n",
-    }
-  })
-}
-
-test "expand reports a rule of the wrong kind, with its line" with scenarios {
-  with_tool(() => {
-    write_file("x.aff", "SET UTF-8\nFLAG num\n\nPFX 1 Y 1\nSFX 1 0 s .\n")
-    write_file("x.dic", "1\ncat/1\n")
-    expect run_command("expand x.aff x.dic")
-      == refusal(1, "x.aff:5: {hunspell_reader.Problem.bad_rule.message}")
-  })
-}
-
-test "expand reads letters, and tells A from a" with scenarios {
-  var aff = "SET UTF-8\n"
-  for at, letter in "ABCDEFGHIJKLMNOPQRSTUVWXYZ".char_list() {
-    aff.add("\nSFX {letter} N 1\nSFX {letter} 0 -{at + 1} .\n")
-  }
-
-  aff.add("\nSFX a Y 1\nSFX a 0 s .\n\nPFX b Y 1\nPFX b 0 un .\n")
-  with_tool(() => {
-    write_file("x.aff", aff)
-    write_file("x.dic", "4\nand\\/or\ncat/a\nkm\\/h/A\nlock/Zab\n")
-    expect run_command("expand x.aff x.dic") == CommandResult {
-      stdout: "and/or\ncat\ncats\nkm/h\nkm/h-1\nlock\nlock-26\nlocks\nunlock\nunlocks\n",
-    }
-  })
-}
-
-test "expand reports a letter that no group has, with its line" with scenarios {
-  with_tool(() => {
-    write_file("x.aff", "SET UTF-8\n\nSFX A N 1\nSFX A 0 s .\n")
-    write_file("x.dic", "2\ncat/A\ndog/a\n")
-    expect run_command("expand x.aff x.dic")
-      == refusal(1, "x.dic:3: the entry names a group that the rules don't have")
-  })
-}
-
-test "expand reports a group that's named the other way, with its line" with scenarios {
-  (heading, name, line) = each(("SET UTF-8", "1", 3), ("SET UTF-8\nFLAG num", "A", 4))
-  with_tool(() => {
-    write_file("x.aff", "{heading}\n\nSFX {name} N 1\nSFX {name} 0 s .\n")
-    write_file("x.dic", "1\ncat/{name}\n")
-    expect run_command("expand x.aff x.dic")
-      == refusal(1, "x.aff:{line}: {hunspell_reader.Problem.bad_group.message}")
-  })
-}
-
-test "expand says which file is wrong, and where" with scenarios {
-  with_tool(() => {
-    write_file("a.aff", plural_aff)
-    write_file("a.dic", "1\ndog/2\n")
-    write_file("latin1.dic", [u8(0xe9)])
-    expect run_command("expand a.aff a.dic")
-      == refusal(1, "a.dic:2: the entry names a group that the rules don't have")
-    expect run_command("expand a.dic a.aff") == refusal(1, "a.dic:1: expected SET UTF-8")
-    expect run_command("expand a.aff latin1.dic").exit_code == 1
-    expect run_command("expand a.aff b.dic") == refusal(2, "b.dic: no such file or folder")
-  })
-}
-
-test "build writes every approved spelling, and no base word that isn't one" with scenarios {
-  with_tool(() => {
-    _ = build_list("\u{feff}go\twent\r\n\r\nÉire\r\ngo\tgo\nw-\twent\nkm/h", "--name en")
-    expect read_file("out/en.aff") == "SET UTF-8\nFLAG num\n"
-    expect read_file("out/en.dic") == "4\ngo\nkm\\/h\nwent\nÉire\n"
-  })
 }
 
 test "build reports what it saved, and the labels that it lost" with scenarios {
@@ -421,146 +313,6 @@ test "letters change only the names, under a limit of 52 at most" (seed: u32, li
   })
 }
 
-test "build refuses a bad list or bad options, and writes nothing" with scenarios {
-  with_tool(() => {
-    write_file("bad", "a\n\nb\t\n")
-    write_file("empty", "\n")
-    write_file("good", "a\n")
-    expect run_command("build bad -o out") == refusal(1, "bad:3: a base word or a form is empty")
-    expect run_command("build empty -o out") == refusal(1, "empty: the list has no words")
-    expect run_command("build x -o out") == refusal(2, "x: no such file or folder")
-    for option in ["--max-groups=-1", "--max-groups=65001", "--name=../a"] {
-      expect run_command("build good -o out {option}").exit_code == 2
-    }
-
-    expect saved_pair() == (none, none)
-  })
-}
-
-test "a byte-order mark that's left where two lists were joined isn't part of a word"
-    with scenarios {
-  with_tool(() => {
-    write_file("list", "\u{feff}Rome\n" + "\u{feff}Paris\n")
-    expect run_command("build list -o out")
-      == refusal(1, "list:2: a word begins or ends with a space or a byte-order mark")
-  })
-}
-
-test "build refuses a word that begins or ends with a direction mark" with scenarios {
-  (list, line) = each(("ספר\tספר\nספר\tספרים\u{200f}\n", 2), ("\u{202b}cat\tcat\n", 1))
-  with_tool(() => {
-    write_file("list.tsv", list)
-    expect run_command("build list.tsv -o out")
-      == refusal(1, "list.tsv:{line}: a word begins or ends with an invisible direction mark")
-    expect saved_pair() == (none, none)
-  })
-}
-
-test "build never overwrites the list" with scenarios {
-  name = each("words.aff", "words.dic", "words.aff.draft", "words.dic.draft")
-  with_tool(() => {
-    write_file(name, "a\n")
-    expect run_command("build {name} -o .") == refusal(2, "the output would overwrite {name}")
-    expect read_file(name) == "a\n"
-  })
-}
-
-// These two lists give group 1 different meanings.
-const nouns = "cat\ncat\tcats\ndog\ndog\tdogs\n"
-const verbs = "jump\njump\tjumped\nwalk\nwalk\twalked\n"
-
-test "a full disk leaves the old files, and is reported" with scenarios {
-  with_tool(() => {
-    _ = build_list(nouns)
-    write_file("verbs", verbs)
-    old_pair = saved_pair()
-
-    set_disk_fault(:full)
-    failed = run_command("build verbs -o out")
-    expect failed.exit_code == 3 and failed.stdout == ""
-    expect failed.stderr.starts_with("affixer: couldn't save: ")
-    expect saved_pair() == old_pair
-  })
-}
-
-test "a disk with room for the rules alone leaves the old files, and no drafts" with scenarios {
-  with_tool(() => {
-    _ = build_list(nouns)
-    write_file("verbs", verbs + "a".repeat(50_000))
-    old_pair = saved_pair()
-
-    main_host().edit_disk((edit disk) => disk.free_bytes = 20_000)
-    expect run_command("build verbs -o out")
-      == refusal(3, "couldn't save: out/words.dic.draft: the disk is full")
-    expect saved_pair() == old_pair
-    expect read_file("out/words.aff.draft") is none and read_file("out/words.dic.draft") is none
-  })
-}
-
-test "whatever fails, a dictionary is only ever beside its own rules" with scenarios {
-  with_tool(() => {
-    _ = build_list(verbs)
-    new_pair = saved_pair()
-    _ = build_list(nouns)
-    old_pair = saved_pair()
-
-    write_file("verbs", verbs)
-    exit_code = simulate(() => run_command("build verbs -o out").exit_code)
-    expect saved_pair() == new_pair
-      or (exit_code != 0 and (saved_pair() == old_pair or saved_pair().1 is none))
-    expect read_file("verbs") == verbs
-
-    _ = build_list(verbs)
-    expect saved_pair() == new_pair
-    expect read_file("out/words.aff.draft") is none and read_file("out/words.dic.draft") is none
-  })
-}
-
-test "two builds at once act as if one ran after the other" with scenarios {
-  with_tool(() => {
-    write_file("nouns", nouns)
-    write_file("verbs", verbs)
-    check_concurrent("build nouns -o out", "build verbs -o out")
-  })
-}
-
-test "expand never pairs one build's rules with the next one's dictionary" with scenarios {
-  with_tool(() => {
-    _ = build_list(nouns)
-    write_file("verbs", verbs)
-    check_concurrent("expand out/words.aff out/words.dic", "build verbs -o out", busy: [
-      "was replaced",
-    ])
-  })
-}
-
-test "whatever is built while expand is paused, it prints one whole list or nothing"
-    with scenarios {
-  lists: List<Text> = [nouns, verbs, nouns + verbs, "ox\n"]
-  with_tool(() => {
-    var built: List<Text> = [lists[each(0..4)]]
-    _ = build_list(built[0])
-
-    (next, build_count, operation) = (each(0..4), each(1, 2), each(1..=12))
-    later = List.filled_by(build_count, count => lists[(next + count) % 4])
-    (expanded, meanwhile) = sim.pause_at_file_operation(
-      operation,
-      1m,
-      () => expand_saved(),
-      _ => later.map(list => build_list(list)),
-    )
-
-    if operation == 12 { expect meanwhile is none }  // So no operation was left out.
-
-    if meanwhile is not none { built.append(later) }
-    if expanded.exit_code == 0 or meanwhile is none {
-      expect built.map(list => spellings_in(list)).has(expanded.stdout)
-    } else {
-      expect expanded == refusal(2, "out/words.dic: it was replaced while it was being read")
-    }
-  })
-}
-
 fn long_line_warning(place: Str) -> Text {
   "affixer: warning: {place}: Vim would misread this line, which has 500 bytes or more\n"
 }
@@ -636,25 +388,6 @@ test "lines of about 500 bytes get just the warnings that they should" (seed: u3
   }
 
   check_warnings(text_from(lines) + "a\n", each("", "--prefixes --letters --max-groups 3"))
-}
-
-test "a build that has to wait long for another says nothing of it" with scenarios {
-  with_tool(() => {
-    write_file("nouns", nouns)
-    write_file("verbs", verbs)
-    operation = each(1..=80)
-    (paused, meanwhile) = sim.pause_at_file_operation(
-      operation,
-      20s,  // After 30 seconds, the paused operation would time out.
-      () => run_command("build nouns -o out"),
-      _ => run_command("build verbs -o out"),
-    )
-
-    if operation == 80 { expect meanwhile is none }  // So no operation was left out.
-
-    expect paused.exit_code == 0 and paused.stderr == ""
-    if meanwhile is some(waited) { expect waited.exit_code == 0 and waited.stderr == "" }
-  })
 }
 
 fn columns_warning(counts: Str) -> Text {
