@@ -1,4 +1,4 @@
-// What build's options do: first --prefixes, and then --letters.
+// What build's options do: --max-groups, --prefixes and --letters, in that order.
 import server/scenarios { CommandResult, read_file, run_command, write_file }
 import ./main { build_list, built_pair, expand_saved, figures, saved_pair, spellings_in, with_tool }
 import ./samples { language_with_prefixes, text_from, text_of }
@@ -9,6 +9,17 @@ fn figures_if_exact(paradigms: Str, options: Str) -> Text {
   built = build_list(list, options)
   expect expand_saved().stdout == spellings_in(list)
   figures(built)
+}
+
+test "under a limit of one group, conditions tell even new words apart" with scenarios {
+  list = text_of("cat cats; dog dogs; day days; city cities; fly flies")
+  with_tool(() => {
+    expect figures(build_list(list, "--max-groups 1")) == "10 5 5 0 5 1 1 3 0 0"
+
+    write_file("mine.dic", "5\nbat/1\nboy/1\nduty/1\npen/1\nplay/1\n")
+    expect run_command("expand out/words.aff mine.dic")
+      == CommandResult { stdout: "bat\nbats\nboy\nduties\nduty\npen\nplay\nplays\n" }
+  })
 }
 
 const czech = "dělat dělám děláš nedělat nedělám neděláš; volat volám voláš nevolat nevolám nevoláš"

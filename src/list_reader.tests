@@ -1,5 +1,5 @@
 // Which lists build accepts, and how it refuses the others.
-import server/scenarios { read_file, run_command, write_file }
+import server/scenarios { CommandResult, read_file, run_command, write_file }
 import ./main { build_list, refusal, saved_pair, with_tool }
 
 test "build writes every approved spelling, and no base word that isn't one" with scenarios {
@@ -7,6 +7,44 @@ test "build writes every approved spelling, and no base word that isn't one" wit
     _ = build_list("\u{feff}go\twent\r\n\r\nÉire\r\ngo\tgo\nw-\twent\nkm/h", "--name en")
     expect read_file("out/en.aff") == "SET UTF-8\nFLAG num\n"
     expect read_file("out/en.dic") == "4\ngo\nkm\\/h\nwent\nÉire\n"
+  })
+}
+
+test "a byte-order mark, CR LF, padded labels and blank or repeated lines change nothing"
+    with scenarios {
+  list = "\u{feff}dog\tdogs\t N;PL \r\ncat\tcat\tN;SG\r\n\r\ncat\tcats\tN;PL\r\ndog\tdog\tN;SG\r\n"
+    + "cat\tcats\tN;PL\r\nkm/h\r\nParis\r\n"
+  stdout = """
+    Approved spellings          6
+    Entries                     4
+      stems with groups         2
+      kept whole                2
+    Entries saved               2
+    Groups                      1
+      allowed              65,000
+    Rules                       1
+    Unapproved base words       0
+    Labels lost                 2
+
+    Lost label  Spellings  Example
+    N;PL                2  cats
+    N;SG                2  cat
+
+    """
+
+  with_tool(() => {
+    expect build_list(list, "--name en") == CommandResult { stdout }
+    expect read_file("out/en.dic") == "4\nParis\ncat/1\ndog/1\nkm\\/h\n"
+    expect run_command("expand out/en.aff out/en.dic")
+      == CommandResult { stdout: "Paris\ncat\ncats\ndog\ndogs\nkm/h\n" }
+  })
+}
+
+test "build names the first bad line alone, counting blank ones" with scenarios {
+  with_tool(() => {
+    write_file("list.tsv", "cat\tcat\tN;SG\n\ncat\tcats\tN\tPL\n\tdog\n")
+    expect run_command("build list.tsv -o out")
+      == refusal(1, "list.tsv:3: {word_list.Problem.too_many_fields.message}")
   })
 }
 

@@ -52,6 +52,31 @@ test "build reports a label whole, however long it is" with scenarios {
   })
 }
 
+test "a label with a no-break space after it has a row of its own" with scenarios {
+  list = "cat\tcat\ncat\tcats\tN;PL\ndog\tdog\ndog\tdogs\tN;PL\u{a0}\n"
+  stdout = """
+    Approved spellings     4
+    Entries                4
+      stems with groups    0
+      kept whole           4
+    Entries saved          0
+    Groups                 0
+      allowed              0
+    Rules                  0
+    Unapproved base words  0
+    Labels lost            2
+
+    Lost label  Spellings  Example
+    N;PL                1  cats
+    N;PL\u{a0}               1  dogs
+
+    """
+
+  with_tool(() => {
+    expect build_list(list, "--max-groups 0") == CommandResult { stdout }
+  })
+}
+
 const labels: List<Text> = ["", "N", "n", "N;PL", "V;IND;PST;3;SG", "V;IND;PST;3;PL", "3ª persona"]
 
 data Line { base: Text, form: Text, label: Text }

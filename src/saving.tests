@@ -7,10 +7,12 @@ import ./main { build_list, expand_saved, refusal, saved_pair, spellings_in, wit
 
 test "build never overwrites the list" with scenarios {
   name = each("words.aff", "words.dic", "words.aff.draft", "words.dic.draft")
+  (folder, path) = each((".", name), ("out", "out/{name}"))
   with_tool(() => {
-    write_file(name, "a\n")
-    expect run_command("build {name} -o .") == refusal(2, "the output would overwrite {name}")
-    expect read_file(name) == "a\n"
+    write_file(path, "cat\tcat\ncat\tcats\n")
+    expect run_command("build {path} -o {folder}")
+      == refusal(2, "the output would overwrite {path}")
+    expect read_file(path) == "cat\tcat\ncat\tcats\n"
   })
 }
 

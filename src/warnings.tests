@@ -103,6 +103,15 @@ test "build warns of a list with the wrong columns" with scenarios {
   })
 }
 
+test "roots count as unapproved base words, and participles with no entry don't" with scenarios {
+  verbs = "amar amo amado amada; cantar canto cantado cantada; amado amada; cantado cantada"
+  with_tool(() => {
+    built = build_list(text_of("{verbs}; lup- lupus lupo; serv- servus servo"))
+    expect built.stderr == columns_warning("2 of 6")
+    expect figures(built) == "12 4 4 0 8 2 65,000 4 2 0"
+  })
+}
+
 test "exactly a quarter of the different base words may be unapproved" with scenarios {
   with_tool(() => {
     expect build_list("a\nb\nc\nd-\tda\nd-\tde\nd-\tdi\n").stderr == ""
