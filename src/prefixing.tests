@@ -2,6 +2,7 @@
 import random
 import ./remodel { remodel_with_prefixes }
 import ./samples { list_from }
+import ./scores { Score, expect_no_worse, score }
 
 // The first of each is for the forms that have none.
 const prefixes: List<Text> = ["", "x", "y"]
@@ -115,23 +116,21 @@ fn most_saved(words: [Forms], groups: [Choice], limit: Int, choices: [Choice]) -
   most
 }
 
-// As in savings.tests, the search is held to what it saves today on the same lists. Raise the
-// figures if it gets better.
 test "where groups can't be shared, the choice is close to the best of all choices" {
   set_time_limit(120s)
-  (limit, least_saved, best_saved, worst_percent) =
-    each((1, 4811, 4813, 83), (2, 9241, 9321, 80), (3, 11203, 11441, 80))
+  (limit, record) = each(
+    (1, Score { saved: 4811, rival: 4813, worst_percent: 83 }),
+    (2, Score { saved: 9241, rival: 9321, worst_percent: 80 }),
+    (3, Score { saved: 11203, rival: 11441, worst_percent: 80 }),
+  )
 
-  var total = 0, total_best = 0
-  for seed in 0..500 {
-    words = drawn_words(u32(seed))
+  now = score(500, seed => {
+    words = drawn_words(seed)
     ours = saved(words, limit)
     best = most_saved(words, possible_groups(words), limit, [Choice {}])
-    expect best * worst_percent <= ours * 100 and ours <= best
-    total += ours
-    total_best += best
-  }
+    expect ours <= best
+    (ours, best)
+  })
 
-  expect total_best == best_saved  // Otherwise the lists or the rival have changed.
-  expect total >= least_saved
+  expect_no_worse(now, record)
 }

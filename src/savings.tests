@@ -4,6 +4,7 @@ import random
 import ./model { Change, Paradigm }
 import ./remodel { remodel }
 import ./samples { language, list_from }
+import ./scores { Score, expect_no_worse, score }
 
 fn saved(lines: [(Text, Text)], limit: Size) -> Int {
   Set.of(lines.map(line => line.1)).size - remodel(list_from(lines), limit).entries.size
@@ -66,32 +67,6 @@ fn overlapping_classes(seed: u32) -> List<(Text, Text)> {
   lines
 }
 
-// Over many lists, the entries that the program saves and that a rival choice does, and the
-// program's lowest share of the rival's on any one list.
-data Score { saved: Int = 0, rival: Int = 0, worst_percent: Int = 100 }
-
-// A greedy search has no exact answer to meet. So these tests try the same thousand lists each
-// time, and hold it to what it saves on them today. Raise their figures if it gets better.
-fn score(savings_on: fn(u32) -> (Int, Int)) -> Score {
-  var total = Score {}
-  for seed in 0..1000 {
-    (ours, rival) = savings_on(u32(seed))
-    total.saved += ours
-    total.rival += rival
-    if rival > 0 {
-      total.worst_percent = min(total.worst_percent, ours * 100 / rival)
-    }
-  }
-
-  total
-}
-
-fn expect_no_worse(now: Score, record: Score) {
-  expect now.rival == record.rival  // Otherwise the lists or the rival have changed.
-  expect now.saved >= record.saved
-  expect now.worst_percent >= record.worst_percent
-}
-
 test "where groups can't be shared, the choice is close to the best of all choices" {
   (limit, record) = each(
     (1, Score { saved: 15041, rival: 15328, worst_percent: 57 }),
@@ -99,7 +74,7 @@ test "where groups can't be shared, the choice is close to the best of all choic
     (3, Score { saved: 27249, rival: 28064, worst_percent: 78 }),
   )
 
-  now = score(seed => {
+  now = score(1000, seed => {
     lines = overlapping_classes(seed)
     (ours, best) = (saved(lines, limit), best_without_conditions(lines, limit))
     expect ours <= best
@@ -116,7 +91,7 @@ test "where words collide, sharing saves more in all than the best choice withou
     (3, Score { saved: 14376, rival: 12901, worst_percent: 88 }),
   )
 
-  now = score(seed => {
+  now = score(1000, seed => {
     lines = language(seed)
     (saved(lines, limit), best_without_conditions(lines, limit))
   })
