@@ -2,6 +2,7 @@ import random
 import ./hunspell { Files }
 import ./hunspell_reader
 import ./model
+import ./model_checker
 import ./samples { language, language_with_participles, language_with_prefixes, list_from, list_of }
 
 fn files_for(paradigms: Str, max_groups: Size) -> Files {
@@ -63,67 +64,40 @@ test "the best bundle gives up an ending on which another saves more" {
     == "10\nban/1\nbat\nbats\nbet/1\ncan/1\ncat\ncats\neat/1\nheat/1\njet/1\n"
 }
 
-// A plain expander, written from Hunspell's manual. It calls nothing of the program's.
-fn model_rule(fields: [Str], word: Str) -> Text? {
-  is_prefix = fields[0] == "PFX"
-  (strip, add) =
-    (if fields[2] == "0" { "" } else { fields[2] }, if fields[3] == "0" { "" } else { fields[3] })
-  var places = List<List<Char>>(), is_inside = false
-  for letter in fields[4].chars {
-    if letter == '[' { places.push([]) }
-    if letter is '[' | ']' {
-      is_inside = letter == '['
-      continue
-    }
-
-    if is_inside { places[places.size - 1].push(letter) } else { places.push([letter]) }
-  }
-
-  letters = word.char_list()
-  if letters.size < places.size or word.size <= strip.size { return none }
-  start = if is_prefix { 0 } else { letters.size - places.size }
-  for at, allowed in places {
-    if allowed != ['.'] and not allowed.has(letters[start + at]) { return none }
-  }
-
-  // Some checkers strip without looking, so the condition has to see to this.
-  expect if is_prefix { word.starts_with(strip) } else { word.ends_with(strip) }
-  if is_prefix { add + word[strip.size..] } else { word[..word.size - strip.size] + add }
-}
-
-fn model_expand(files: Files) -> Set<Text> {
-  lines = files.aff.lines().map(line => line.split(' ').list())
-  marked_y = lines.filter(fields => fields.size == 4 and fields[2] == "Y").map(fields => fields[1])
-  var spellings = Set<Text>()
-  for line in files.dic.lines()[1..] {
-    hidden = line.replace("\\/", "\t")
-    (escaped, flags) = hidden.cut('/')
-    word = escaped.replace("\t", "/")
-    spellings.add(word)
-    rules = lines.filter(fields => fields.size == 5 and (flags else "").split(',').has(fields[1]))
-    prefixes = rules.filter(fields => fields[0] == "PFX" and marked_y.has(fields[1]))
-    for fields in rules {
-      form = model_rule(fields, word) else continue
-      spellings.add(form)
-      if fields[0] == "SFX" and marked_y.has(fields[1]) {
-        spellings.extend(prefixes.filter_map(prefix => model_rule(prefix, form)))
-      }
-    }
-  }
-
-  spellings
-}
-
 type SmallLimit = Int where 0 <= it <= 12
 
+// A list of each kind that's drawn. A test that calls this is run on all three.
+fn each_language(seed: u32) -> List<(Text, Text)> {
+  each(language(seed), language_with_participles(seed), language_with_prefixes(seed))
+}
+
+fn dictionary_for(lines: [(Text, Text)], limit: Size, with_prefixes: Bool) -> Dictionary {
+  list = list_from(lines)
+  if with_prefixes { remodel_with_prefixes(list, limit) } else { remodel(list, limit) }
+}
+
 test "the files expand to exactly the listed forms" (seed: u32, limit: SmallLimit) {
-  lines = each(language(seed), language_with_participles(seed))
-  dictionary = remodel(list_from(lines), limit)
+  lines = each_language(seed)
+  dictionary = dictionary_for(lines, limit, each(false, true))
   files = hunspell.write(dictionary)
 
-  expect model_expand(files) == Set.of(lines.map(((_, form)) => form))
-  expect files.aff.count(" N ") <= limit
+  expect model_checker.expand(files.aff, files.dic) == Set.of(lines.map(((_, form)) => form))
+  expect files.aff.count(" N ") + files.aff.count(" Y ") <= limit
   expect hunspell_reader.read(files) == dictionary
+}
+
+test "the order of the lines and repeated lines make no difference" (seed: u32, limit: SmallLimit) {
+  (lines, with_prefixes) = each(
+    (language(seed), false),
+    (language_with_participles(seed), false),
+    (language_with_prefixes(seed), true),
+  )
+
+  var rng = random.new(seed), jumbled = List<(Text, Text)>()
+  for line in lines { jumbled.grow_by(1 + rng.below(3), line) }
+  rng.shuffle(edit jumbled)
+  expect dictionary_for(jumbled, limit, with_prefixes)
+    == dictionary_for(lines, limit, with_prefixes)
 }
 
 test "no change of ending is made up for one word" (seed: u32, limit: SmallLimit) {
@@ -207,36 +181,10 @@ test "the search asks only for what it may have, and saves what it counted" (
   expect list.approved.size - dictionary.entries.size >= counted
 }
 
-test "the order of the lines makes no difference" (seed: u32, limit: SmallLimit) {
-  var lines = each(language(seed), language_with_participles(seed)), rng = random.new(seed)
-  expected = remodel(list_from(lines), limit)
-  rng.shuffle(edit lines)
-  expect remodel(list_from(lines), limit) == expected
-}
-
-test "repeated lines make no difference" (seed: u32, limit: SmallLimit) {
-  var lines = language(seed), rng = random.new(seed)
-  expected = remodel(list_from(lines), limit)
-  for line in language(seed) {
-    for _ in 0..rng.below(3) { lines.push(line) }
-  }
-
-  expect remodel(list_from(lines), limit) == expected
-}
-
-test "with prefixes, the files expand to exactly the listed forms, and are shorter or the same" (
-  seed: u32,
-  limit: SmallLimit,
-) {
-  lines = each(language_with_prefixes(seed), language_with_participles(seed))
-  dictionary = remodel_with_prefixes(list_from(lines), limit)
-  files = hunspell.write(dictionary)
-
-  expect model_expand(files) == Set.of(lines.map(((_, form)) => form))
-  expect files.aff.count(" N ") + files.aff.count(" Y ") <= limit
-  expect hunspell_reader.read(files) == dictionary
-
-  without = hunspell.write(remodel(list_from(lines), limit))
+test "with prefixes, the files are shorter or the same" (seed: u32, limit: SmallLimit) {
+  list = list_from(each_language(seed))
+  files = hunspell.write(remodel_with_prefixes(list, limit))
+  without = hunspell.write(remodel(list, limit))
   expect files.dic.lines().size < without.dic.lines().size or files == without
 }
 
@@ -276,17 +224,6 @@ test "with groups to spare, the search for prefixes asks only for what it may ha
     entries = assembly.assemble(list.approved, plan, hunspell.max_groups).entries
     for request in plan.requests { expect entries.has(request) }
   }
-}
-
-test "with prefixes, the order of the lines and repeated lines make no difference" (
-  seed: u32,
-  limit: SmallLimit,
-) {
-  var lines = language_with_prefixes(seed), rng = random.new(seed)
-  expected = remodel_with_prefixes(list_from(lines), limit)
-  lines.append(lines.filter(_ => rng.chance(0.3)))
-  rng.shuffle(edit lines)
-  expect remodel_with_prefixes(list_from(lines), limit) == expected
 }
 
 test "a prefixed word needs no entry of its own, even if it's also listed as a base word" {
