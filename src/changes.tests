@@ -1,4 +1,5 @@
-import ./samples { list_of }
+import ./model
+import ./samples { language, list_from, list_of }
 
 // Describes each stem, as in "try y>ies".
 fn derived(paradigms: Str, side: Side = :ending) -> List<Text> {
@@ -42,6 +43,17 @@ test "words with one stem are pooled" {
 }
 
 test "a word that can't carry groups is no stem" { expect derived("a\\ a\\s; b\\ b\\s") == [] }
+
+test "the stems and their regular forms are the model's" (seed: u32) {
+  lines = language(seed)
+  list = list_from(lines)
+  found = Map.of(
+    derive_endings(list).stems,
+    stem => (stem.word, Set.of(stem.inflections.map(each => "{list.spelling(each.form)}"))),
+  )
+
+  expect found == Map.of(model.paradigms(lines), each => (each.stem, Set.of(each.forms.values())))
+}
 
 test "a change of beginning keeps all that the two words end with, in whole characters" {
   expect change_between("nosit", "nenosit", :prefix) == Change { strip: "", add: "ne" }

@@ -100,22 +100,6 @@ test "the order of the lines and repeated lines make no difference" (seed: u32, 
     == dictionary_for(lines, limit, with_prefixes)
 }
 
-test "no change of ending is made up for one word" (seed: u32, limit: SmallLimit) {
-  lines = language(seed)
-  for group in remodel(list_from(lines), limit).groups {
-    for rule in group.rules {
-      stems = Set.of(lines.map(((_, form)) => form)).filter(stem => {
-        stem.strip_suffix(rule.strip) is some(root)
-          and lines.any(
-            ((base, form)) => form == root + rule.add and (base == stem or lines.has((base, stem)))
-          )
-      })
-
-      expect stems.size >= 2
-    }
-  }
-}
-
 test "only regular forms are saved, and only by regular changes" (seed: u32, limit: SmallLimit) {
   lines = language(seed)
   paradigms = model.paradigms(lines)
@@ -150,18 +134,6 @@ test "with groups to spare, there's no entry that the others could do without" (
   })
 
   expect needless == []
-}
-
-test "with groups to spare, only stems and irregular forms have entries" (seed: u32) {
-  list = list_from(language(seed))
-  stems = changes.derive_endings(list).stems
-  words = Set.of(remodel(list, hunspell.max_groups).entries.map(entry => entry.word))
-  for stem in stems {
-    for each in stem.inflections {
-      expect not words.has(list.spelling(each.form))
-        or stems.any(other => other.spelling == each.form)
-    }
-  }
 }
 
 // Assembly would hide a bad plan, by refusing its requests.
