@@ -1,22 +1,14 @@
 # Prints the list of a made-up language that's shaped like Czech, with `words` base words of `slots`
 # endings each. Nouns take no prefix, verbs take ne- with every ending, and adjectives with half of
 # them. One verb in four also takes po-, with none. The share `missing` of the forms is left out.
-function pick(choices,    items, count) {
-  count = split(choices, items, " ")
-  return items[1 + int(rand() * count)]
-}
-
-function syllables(count,    text) {
-  text = ""
-  while (count-- > 0) text = text pick("b c d h k l m n p r s t v č ž") pick("a e i o u á ě")
-  return text
-}
-
+# It needs draw.awk.
 function list(form) {
   if (form == stem || rand() >= missing) print stem "\t" form
 }
 
 BEGIN {
+  consonants = "b c d h k l m n p r s t v č ž"
+  vowels = "a e i o u á ě"
   srand(1)
   for (class = 0; class < 30; class++) {
     vowel = pick("a e i o")

@@ -1,17 +1,9 @@
 # Prints the list of a made-up language, with `words` base words. Each takes the endings of one of
 # 40 classes, some common and some rare. One form in 50 is missing, and one in 200 is irregular.
-function pick(choices,    items, count) {
-  count = split(choices, items, " ")
-  return items[1 + int(rand() * count)]
-}
-
-function syllables(count,    text) {
-  text = ""
-  while (count-- > 0) text = text pick("b c d g k l m n p r s t v ñ ž") pick("a e i o u á é")
-  return text
-}
-
+# It needs draw.awk.
 BEGIN {
+  consonants = "b c d g k l m n p r s t v ñ ž"
+  vowels = "a e i o u á é"
   srand(1)
   for (slot = 1; slot < 50; slot++) usual[slot] = syllables(1 + int(rand() * 2))
   for (class = 0; class < 40; class++) {

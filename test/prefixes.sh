@@ -2,24 +2,20 @@
 # Builds large lists with --prefixes. Each takes seconds, and would take minutes if the time grew
 # with the square of its size.
 set -e
-export LC_ALL=C
+. "$(dirname "$0")/helpers.sh"
+max_seconds=90
 
 # Takes the limit on groups, and the most entries that the list may need.
 try_list() {
-  timeout 90 "$PROGRAM" build list --out out --prefixes --max-groups "$1" > report ||
-    { echo "a build with $1 groups failed, or took over 90 seconds"; exit 1; }
-  cut -f2 list | sort -u > approved
-  "$PROGRAM" expand out/words.aff out/words.dic | cmp - approved
-  test "$(grep -c '^[PS]FX [0-9]* [YN] [0-9]*$' out/words.aff)" -le "$1"
-
-  entries=$(head -n 1 out/words.dic)
-  test "$entries" -le "$2" || { echo "$entries entries under a limit of $1, and not $2"; exit 1; }
+  build_exactly --prefixes --max-groups "$1"
+  test "$(count_groups '[PS]FX [0-9]* [YN]')" -le "$1"
+  expect_entries_within "$2"
 }
 
 # A million forms of 60,000 words. Without prefixes they take 470,000 entries.
-awk -v words=60000 -v slots=12 -v missing=0 -f "$(dirname "$0")/czech.awk" > list
+draw_list czech -v words=60000 -v slots=12 -v missing=0
 try_list 65000 60000
-awk -v words=60000 -v slots=12 -v missing=0.02 -f "$(dirname "$0")/czech.awk" > list
+draw_list czech -v words=60000 -v slots=12 -v missing=0.02
 try_list 52 95000
 
 # Takes the number of words, the prefixes and the endings of each, and which of those go together:

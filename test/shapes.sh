@@ -2,7 +2,8 @@
 # Builds lists of unusual shapes. Each takes a few seconds, and would take minutes if the time grew
 # with the square of its size.
 set -e
-export LC_ALL=C
+. "$(dirname "$0")/helpers.sh"
+max_seconds=30
 
 # Takes the number of classes, the words in each, the forms of each word, the share of those that's
 # missing, and the limit on groups. All the words end alike, so that no group can be shared, unless
@@ -22,10 +23,7 @@ try_shape() {
     }
   }' > list
 
-  timeout 30 "$PROGRAM" build list --out out --max-groups "$5" > report ||
-    { echo "the shape $* failed, or took over 30 seconds"; exit 1; }
-  cut -f2 list | sort -u > approved
-  "$PROGRAM" expand out/words.aff out/words.dic | cmp - approved
+  build_exactly --max-groups "$5"
 }
 
 try_shape 1 20 16000 0.02 65000  # Many forms to a word, with gaps.

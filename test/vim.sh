@@ -1,7 +1,7 @@
 #!/bin/sh
 # Has someone else's spelling checker, Vim's, read the two files and list what they spell.
 set -e
-export LC_ALL=C
+. "$(dirname "$0")/helpers.sh"
 
 if ! vim --version 2> /dev/null | grep -q '+syntax'; then
   echo "there's no Vim with a spelling checker" > "$SKIP_FILE"
@@ -19,14 +19,13 @@ spelldump
 write! dump
 quitall!
 END
-  cut -f2 list | sort -u > approved
-  grep -v '^#' dump | sort -u | cmp - approved
+  grep -v '^#' dump | sort -u | expect_approved
 }
 
-awk -v words=500 -f "$(dirname "$0")/language.awk" > list
+draw_list language -v words=500
 for limit in 1 8 65000; do try_options --max-groups $limit; done
 
-awk -v words=500 -v slots=12 -v missing=0.02 -f "$(dirname "$0")/czech.awk" > list
+draw_list czech -v words=500 -v slots=12 -v missing=0.02
 printf 'bád\nbád\tbhád\nbó\nbó\tbhó\nbun\nbun\tmbun\nbrog\nbrog\tmbrog\n' >> list
 for limit in 8 100 65000; do
   try_options --prefixes --max-groups $limit
