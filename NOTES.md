@@ -18,8 +18,7 @@
 ## Other rules
 ### The list
 - The order of the lines, repeated lines and blank lines make no difference. Words may be of any
-  length, and base words aren't guessed.
-- Spellings aren't normalized, so an é that's one character differs from one that's two.
+  length.
 - The whole third field is one label, so "N;PL" isn't split. Plain spaces around it don't count, but
   a no-break space does.
 - A list is refused if it has no words, or else at the first line that has one of these:
@@ -31,11 +30,9 @@
     U+2066 to U+2069. A line of just a mark isn't blank, so it's refused too.
 
 ### Stems and rules
-- The checker is Hunspell, with its usual leniency: it accepts "Cat" for "cat". Vim drops a word
-  that begins with `#`, misreads one with `\/` in it, and takes `*` or `~` in a condition for a
-  pattern, all with no warning.
+- The checker is Hunspell, with its usual leniency: it accepts "Cat" for "cat".
 - If a base word isn't approved, the form that begins most like it is the stem, and of several the
-  shortest. The report counts such words.
+  shortest.
 - A base word has no entry if other stems give it and all of its forms, as a verb may a participle.
   Under a tight limit, the search is tried with and without such words, and the better plan is kept.
 - A rule makes the smallest change that gives its form. The form stays whole if that would strip the
@@ -48,8 +45,8 @@
 - In a combined form, the ending rule goes first, and the prefix rule and its condition then meet
   the result. Two prefixes never combine.
 - A word never has a second entry. If its prefixes go with different endings, it gets the best
-  combination that the search finds. If they all go with the same ones, be that all, some or none,
-  then with groups to spare its regular forms are all saved, whatever gaps other words have.
+  combination that the search finds. If they all go with the same ones, and there are groups to
+  spare, another word's gaps cost it no entry.
 - A combined form alone doesn't show that a word has a change, so "nedělám" without "nedělat"
   doesn't make ne- regular.
 - If a form can be made in several ways, it goes by the change that the most words have, and by the
